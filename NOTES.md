@@ -1,0 +1,18 @@
+# Notes
+
+## Open questions about the spec
+- **Does opening the cover count as a turn?** Taken as no, so a surprise on page 1 is a fault.
+- **May a surprise stand on the left half of a spread, or opposite a blank?** Taken as no: the spec says "only" the first page after a turn. To make a whole spread the surprise, mark its right half.
+- **What is a displaced page?** Taken as a magazine page that has changed sides. A shift by an even number of pages changes nothing that a reader sees. Displacement alone isn't a fault.
+- **Which insertion is behind a run?** Taken as the earliest one since the last magazine page that kept its side. A run can also start with none, as when an advertisement is dropped, and then no insertion is blamed.
+- **Does the spine swallow the same width on every page?** Taken as yes: the printer gives one figure for the book.
+- **Are pages scaled down from the magazine's size?** Taken as done already: lettering is measured at the book's size.
+
+## Rules that must always hold
+1. A spread passes only if its right half is on a right-hand page and its left half is on the page that faces it.
+2. A surprise passes only on the first page seen after a turn.
+3. Lettering passes only if none of it is cut off or swallowed by the spine, on the side where its page lands in the book.
+4. A book passes only if its pages, blanks included, come to an exact multiple of the printer's figure.
+5. Every displaced page is in one reported run, and the insertion that's named is the earliest behind that run.
+6. Nothing that's sound is reported as a fault.
+7. A plan with a line that can't be understood is refused, and never passed with that line skipped.
