@@ -1,0 +1,25 @@
+// Applies every rule to a plan.
+import ./plan { Plan, Positive }
+
+pub data Findings { pages_short: Int }
+
+// Returns the fewest pages to add to reach a count that the printer takes.
+fn pages_short(count: Size, multiple: Positive) -> Int {
+  claim 0 <= result < multiple and (count + result) % multiple == 0
+  claim (result == 0) == (count % multiple == 0)
+
+  over = count % multiple
+  if over == 0 { 0 } else { multiple - over }
+}
+
+expect pages_short(32, 16) == 0
+expect pages_short(33, 16) == 15
+expect pages_short(3, Int.max_value()) == Int.max_value() - 3
+
+pub fn examine(plan: Plan) -> Findings {
+  Findings { pages_short: pages_short(plan.pages.size, plan.multiple) }
+}
+
+pub fn Findings.fault_count(self) -> Int {
+  if @pages_short == 0 { 0 } else { 1 }
+}

@@ -1,0 +1,49 @@
+// pageturn [PLAN]
+//
+// Reads a page plan and prints its faults. Only this module does any input or output.
+must only panic explicitly
+
+import cli
+import io
+import system
+import ./findings { examine }
+import ./reader { Mistake, read_plan }
+import ./report
+
+const exit_passed: u8 = 0
+const exit_faults: u8 = 1
+const exit_unreadable: u8 = 2
+const exit_output_lost: u8 = 3
+
+// Checks the page plan of a comic that's bound on the right. With no PLAN, reads standard input.
+data Options { plan: cli.FileOrDash? }
+
+Options is cli.Cli { plan as "PLAN" }
+
+fn read_text(options: Options) -> Text {
+  path = if options.plan is some(file) { file.path() } else { none }
+  io.reader_or_stdin(path).read_all().into_text()
+    else fail Mistake { line: none, message: "the plan isn't UTF-8 text" }
+}
+
+fn stop(exit_code: u8, message: Str) -> u8 {
+  io.report(exit_code, "pageturn: {system.unquoted_line(message)}")
+}
+
+fn main() -> u8 {
+  options = cli.read<Options>("pageturn") catch e { return cli.report(e) }
+  plan = read_plan(read_text(options)) catch e {
+    return match e {
+      Mistake(mistake) => stop(exit_unreadable, mistake.describe())
+      io.Error(cause) => stop(exit_unreadable, "{cause}")
+    }
+  }
+
+  findings = examine(plan)
+  output = report.describe(plan, findings)
+  io.with_stdout(add => add(output)) catch e {
+    return stop(exit_output_lost, "the report is incomplete: {e}")
+  }
+
+  if findings.fault_count() == 0 { exit_passed } else { exit_faults }
+}

@@ -1,0 +1,66 @@
+// These tests run the real main on a simulated machine.
+import server/scenarios { CommandResult, run_command, start_command, write_file }
+
+fn with_tool(scene: fn()) {
+  scenarios.run(main, autostart: false, files: [("book.plan", "multiple 2\nblank\nblank\n")], scene)
+}
+
+// Checks a plan that's given on standard input.
+fn check_plan(lines: [Str], multiple: Int = 1) -> CommandResult {
+  run_command("", input: "{lines.join("\n")}\nmultiple {multiple}\n")
+}
+
+fn passed(lines: [Str]) -> CommandResult { CommandResult { stdout: lines.join("\n") + "\n" } }
+
+fn faulted(lines: [Str]) -> CommandResult { CommandResult { ..passed(lines), exit_code: 1 } }
+
+fn refused(message: Str) -> CommandResult {
+  CommandResult { exit_code: 2, stderr: "pageturn: {message}\n" }
+}
+
+test "every kind of page counts toward the printer's multiple" with scenarios {
+  pages: List<Str> = ["insert Title", "chapter One", "page 2", "page 3", "blank"]
+  with_tool(() => {
+    expect check_plan(pages, multiple: 4) == passed(["No faults in 4 pages."])
+    expect check_plan(pages + ["blank"], multiple: 4) == faulted([
+      "Page count",
+      "  5 isn't a multiple of 4. Add 3 at the end, or take out 1.",
+      "",
+      "1 fault in 5 pages.",
+    ])
+
+    expect check_plan(pages, multiple: 16) == faulted([
+      "Page count",
+      "  4 isn't a multiple of 16. Add 12 at the end.",
+      "",
+      "1 fault in 4 pages.",
+    ])
+  })
+}
+
+test "a plan comes from a file or from standard input" with scenarios {
+  with_tool(() => {
+    expect run_command("book.plan") == passed(["No faults in 2 pages."])
+    expect run_command("-", input: "multiple 1\nblank") == passed(["No faults in 1 page."])
+    expect run_command("--help").stdout.contains("usage")
+  })
+}
+
+test "a plan that can't be read gets no verdict" with scenarios {
+  with_tool(() => {
+    expect run_command("other.plan") == refused("\"other.plan\": no such file or folder")
+    expect check_plan(["blank", "insert"]) == refused("line 2: expected `insert TITLE`")
+
+    shift_jis: [u8; 2] = [0x96, 0xda]
+    write_file("old.plan", shift_jis)
+    expect run_command("old.plan") == refused("the plan isn't UTF-8 text")
+  })
+}
+
+test "a reader that goes away ends the tool with 141" with scenarios {
+  with_tool(() => {
+    process = start_command("book.plan")
+    process.close_output()
+    expect process.wait_for_exit(1m) == 141
+  })
+}

@@ -1,0 +1,13 @@
+// What the editor supplies: the pages in reading order, and what the printer requires.
+
+pub type Positive = Int where it >= 1
+
+pub data Plan { multiple: Positive, pages: List<Page> }
+
+// `line` is where the plan lists this page.
+pub data Page { line: Int, source: Source }
+
+pub type Source = magazine(Original) | insert(title: Text) | blank
+
+// Where a page was first printed.
+pub data Original { chapter: Text, number: Positive }

@@ -1,0 +1,96 @@
+// Reads the text of a plan. README.md describes the format.
+import unicode
+import ./plan { Original, Page, Plan, Positive, Source }
+
+// `line` is none if the mistake is something that the plan leaves out.
+pub data Mistake { line: Int?, message: Text }
+
+pub fn Mistake.describe(self) -> Text {
+  if @line is some(line) { "line {line}: {@message}" } else { @message }
+}
+
+// Every line starts with one of these words.
+table Keyword | form: Str {
+  multiple    | "multiple PAGES"
+  chapter     | "chapter TITLE"
+  page        | "page NUMBER"
+  insert      | "insert TITLE"
+  blank       | "blank"
+}
+
+// A line that's neither empty nor a comment. `words` are those after the keyword.
+type Line { number: Int, keyword: Keyword, words: [Str] }
+
+fn Line.mistake(self, message: Str) -> Mistake { Mistake { line: @number, message } }
+
+fn Line.malformed(self) -> Mistake { @mistake("expected `{@keyword.form}`") }
+
+fn Line.title(self) -> Text {
+  if @words.is_empty() { fail @malformed() }
+  @words.join(" ")
+}
+
+fn Line.whole_number(self) -> Positive {
+  [word] = @words else fail @malformed()
+  if word.parse_digits(10) is some(number) and number >= 1 { return number }
+  fail @mistake("expected a whole number from 1 up, but found `{word}`")
+}
+
+// The plan as far as it has been read.
+type Draft { multiple: Positive? = none, chapter: Text? = none, pages: List<Page> = [] }
+
+fn set_once<T>(edit setting: T?, take value: T, line: Line) {
+  if setting is not none { fail line.mistake("`{line.keyword.name}` is given twice") }
+  setting = value
+}
+
+fn missing(keyword: Keyword) -> Mistake {
+  Mistake { line: none, message: "the plan needs a line `{keyword.form}`" }
+}
+
+fn Draft.add_page(edit self, line: Line, take source: Source) {
+  @pages.push(Page { line: line.number, source })
+}
+
+fn Draft.add(edit self, line: Line) {
+  match line.keyword {
+    :multiple => set_once(edit @multiple, line.whole_number(), line)
+    :chapter => @chapter = line.title()
+    :page => {
+      chapter = @chapter else fail line.mistake("a `chapter` line has to come before its pages")
+      @add_page(line, :magazine(Original { chapter, number: line.whole_number() }))
+    }
+    :insert => @add_page(line, :insert(line.title()))
+    :blank => {
+      if not line.words.is_empty() { fail line.malformed() }
+      @add_page(line, :blank)
+    }
+  }
+}
+
+fn Draft.finish(take self) -> Plan {
+  multiple = @multiple else fail missing(:multiple)
+  if @pages.is_empty() {
+    fail Mistake { line: none, message: "the plan has no pages" }
+  }
+
+  Plan { multiple, pages: @pages }
+}
+
+pub fn read_plan(text: Str) -> Plan {
+  var draft = Draft {}
+  for index, line in text.lines() {
+    number = index + 1
+    words = unicode.words(line).list()
+    first = words.first() else continue
+    if first.starts_with("#") { continue }
+    keyword = Keyword.from_name(first) else {
+      known = Keyword.all.map(keyword => keyword.name).join(", ")
+      fail Mistake { line: number, message: "`{first}` isn't one of: {known}" }
+    }
+
+    draft.add(Line { number, keyword, words: words[1..] })
+  }
+
+  draft.finish()
+}

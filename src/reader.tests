@@ -1,0 +1,39 @@
+// Returns the line and the message with which a plan is refused.
+fn refusal(text: Str) -> Text {
+  _ = read_plan(text) catch mistake { return mistake.describe() }
+  "accepted"
+}
+
+test "pages are read in order, with their lines" {
+  plan = read_plan("# A note\nmultiple 8\n\ninsert Title page\nchapter Issue #3\n  page 41\nblank")
+  expect plan.multiple == 8
+  expect plan.pages == [
+    Page { line: 4, source: :insert("Title page") },
+    Page { line: 6, source: :magazine(Original { chapter: "Issue #3", number: 41 }) },
+    Page { line: 7, source: :blank },
+  ]
+}
+
+test "a byte-order mark, CR LF, tabs and ideographic spaces are accepted" {
+  plan = read_plan("\u{feff}multiple\t8\r\n\u{3000}insert\u{3000}目次\r\n")
+  expect plan.pages == [Page { line: 2, source: :insert("目次") }]
+}
+
+test "a line that can't be understood is refused" {
+  expect refusal("blank\npgae 3").starts_with("line 2: `pgae` isn't one of: ")
+  expect refusal("blank 2") == "line 1: expected `blank`"
+  expect refusal("insert") == "line 1: expected `insert TITLE`"
+  expect refusal("chapter") == "line 1: expected `chapter TITLE`"
+  expect refusal("page 3") == "line 1: a `chapter` line has to come before its pages"
+  expect refusal("chapter A\npage 3 4") == "line 2: expected `page NUMBER`"
+  expect refusal("multiple 8\nmultiple 8") == "line 2: `multiple` is given twice"
+
+  word = each("0", "-8", "1.5", "3-4", "99999999999999999999")
+  expect refusal("multiple {word}")
+    == "line 1: expected a whole number from 1 up, but found `{word}`"
+}
+
+test "a plan that leaves something out is refused" {
+  expect refusal("blank") == "the plan needs a line `multiple PAGES`"
+  expect refusal("multiple 8") == "the plan has no pages"
+}
