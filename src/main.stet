@@ -1,4 +1,4 @@
-// pageturn [PLAN]
+// pageturn [--layout] [PLAN]
 //
 // Reads a page plan and prints its faults. Only this module does any input or output.
 must only panic explicitly
@@ -7,6 +7,7 @@ import cli
 import io
 import system
 import ./findings { examine }
+import ./layout
 import ./reader { Mistake, read_plan }
 import ./report
 
@@ -16,7 +17,10 @@ const exit_unreadable: u8 = 2
 const exit_output_lost: u8 = 3
 
 // Checks the page plan of a comic that's bound on the right. With no PLAN, reads standard input.
-data Options { plan: cli.FileOrDash? }
+data Options {
+  plan: cli.FileOrDash?,
+  layout: Bool,  // first show which pages face each other
+}
 
 Options is cli.Cli { plan as "PLAN" }
 
@@ -40,7 +44,8 @@ fn main() -> u8 {
   }
 
   findings = examine(plan)
-  output = report.describe(plan, findings)
+  var output = if options.layout { layout.draw(plan.pages) + "\n" } else { "" }
+  output.add(report.describe(plan, findings))
   io.with_stdout(add => add(output)) catch e {
     return stop(exit_output_lost, "the report is incomplete: {e}")
   }

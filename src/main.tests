@@ -38,6 +38,20 @@ test "every kind of page counts toward the printer's multiple" with scenarios {
   })
 }
 
+test "--layout shows the pages as they lie in the open book" with scenarios {
+  plan = "multiple 4\ninsert Title\nchapter One\npage 40\npage 41\nblank"
+  with_tool(() => {
+    expect run_command("--layout", input: plan) == passed([
+      "                 Left     |     Right",
+      "                Title  1  |     (front cover)",
+      "One, magazine page 41  3  |  2  One, magazine page 40",
+      "         (back cover)     |  4  blank",
+      "",
+      "No faults in 4 pages.",
+    ])
+  })
+}
+
 test "a plan comes from a file or from standard input" with scenarios {
   with_tool(() => {
     expect run_command("book.plan") == passed(["No faults in 2 pages."])

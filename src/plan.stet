@@ -11,3 +11,11 @@ pub type Source = magazine(Original) | insert(title: Text) | blank
 
 // Where a page was first printed.
 pub data Original { chapter: Text, number: Positive }
+
+pub fn Source.describe(self) -> Text {
+  match self {
+    :magazine(original) => "{original.chapter}, magazine page {original.number}"
+    :insert(title) => title
+    :blank => "blank"
+  }
+}
