@@ -5,6 +5,7 @@
 //   1 | cover     3 | 2     5 | 4     cover | 6
 
 pub type Side = right | left
+pub type PageNumber = Size where it >= 1
 
 // The claims describe the book by what its reader does: this is how many leaves have been turned
 // when a page is in view. A leaf carries two pages, and turning it shows the second.

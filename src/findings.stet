@@ -1,7 +1,8 @@
 // Applies every rule to a plan.
 import ./plan { Plan, Positive }
+import ./spreads { SplitSpread, split_spreads }
 
-pub data Findings { pages_short: Int }
+pub data Findings { split_spreads: List<SplitSpread>, pages_short: Int }
 
 // Returns the fewest pages to add to reach a count that the printer takes.
 fn pages_short(count: Size, multiple: Positive) -> Int {
@@ -17,9 +18,13 @@ expect pages_short(33, 16) == 15
 expect pages_short(3, Int.max_value()) == Int.max_value() - 3
 
 pub fn examine(plan: Plan) -> Findings {
-  Findings { pages_short: pages_short(plan.pages.size, plan.multiple) }
+  Findings {
+    split_spreads: split_spreads(plan.pages),
+    pages_short: pages_short(plan.pages.size, plan.multiple),
+  }
 }
 
 pub fn Findings.fault_count(self) -> Int {
-  if @pages_short == 0 { 0 } else { 1 }
+  count_faults = if @pages_short == 0 { 0 } else { 1 }
+  @split_spreads.size + count_faults
 }

@@ -38,6 +38,61 @@ test "every kind of page counts toward the printer's multiple" with scenarios {
   })
 }
 
+const right_half = "insert R\nspread right Storm"
+const left_half = "insert L\nspread left Storm"
+
+fn one_fault(heading: Str, entry: Str, pages: Int) -> CommandResult {
+  faulted([heading, "  {entry}", "", "1 fault in {pages.with_noun("page")}."])
+}
+
+test "a spread passes with its halves facing, right then left" with scenarios {
+  with_tool(() => {
+    expect check_plan(["blank", right_half, left_half]) == passed(["No faults in 3 pages."])
+  })
+}
+
+test "a spread fails if it's split, reversed or incomplete" with scenarios {
+  with_tool(() => {
+    expect check_plan([right_half, left_half]) == one_fault(
+      "Split spreads",
+      `"Storm": a page turn comes between its halves. `
+        + "The right is on page 1 (line 1) and the left on page 2 (line 3).",
+      pages: 2,
+    )
+
+    expect check_plan(["blank", left_half, right_half]) == one_fault(
+      "Split spreads",
+      `"Storm": the left half is read first. `
+        + "The right is on page 3 (line 4) and the left on page 2 (line 2).",
+      pages: 3,
+    )
+
+    // Each half is on its own side here, but in a different opening.
+    expect check_plan(["blank", right_half, "blank", "blank", left_half]) == one_fault(
+      "Split spreads",
+      `"Storm": its halves have 2 pages between them. `
+        + "The right is on page 2 (line 2) and the left on page 5 (line 6).",
+      pages: 5,
+    )
+
+    expect check_plan(["blank", right_half, "insert L", "spread left Calm"]) == faulted([
+      "Split spreads",
+      `  "Storm": the left half is missing. The right is on page 2 (line 2).`,
+      `  "Calm": the right half is missing. The left is on page 3 (line 4).`,
+      "",
+      "2 faults in 3 pages.",
+    ])
+  })
+}
+
+test "control characters in a plan don't reach the terminal" with scenarios {
+  with_tool(() => {
+    report = run_command("--layout", input: "multiple 1\ninsert \u{1b}c\nspread left \u{1b}c")
+    expect report.stdout.count("\u{fffd}c") == 2
+    expect not check_plan(["\u{1b}c"]).stderr.contains("\u{1b}")
+  })
+}
+
 test "--layout shows the pages as they lie in the open book" with scenarios {
   plan = "multiple 4\ninsert Title\nchapter One\npage 40\npage 41\nblank"
   with_tool(() => {

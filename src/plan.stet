@@ -1,16 +1,20 @@
 // What the editor supplies: the pages in reading order, and what the printer requires.
+import ./binding { Side }
 
 pub type Positive = Int where it >= 1
 
 pub data Plan { multiple: Positive, pages: List<Page> }
 
 // `line` is where the plan lists this page.
-pub data Page { line: Int, source: Source }
+pub data Page { line: Int, source: Source, half: Half? = none }
 
 pub type Source = magazine(Original) | insert(title: Text) | blank
 
 // Where a page was first printed.
 pub data Original { chapter: Text, number: Positive }
+
+// One side of the two-page picture that's named `spread`.
+pub data Half { spread: Text, side: Side }
 
 pub fn Source.describe(self) -> Text {
   match self {

@@ -1,6 +1,7 @@
 // Reads the text of a plan. README.md describes the format.
 import unicode
-import ./plan { Original, Page, Plan, Positive, Source }
+import ./binding { Side }
+import ./plan { Half, Original, Page, Plan, Positive, Source }
 
 // `line` is none if the mistake is something that the plan leaves out.
 pub data Mistake { line: Int?, message: Text }
@@ -16,6 +17,7 @@ table Keyword | form: Str {
   page        | "page NUMBER"
   insert      | "insert TITLE"
   blank       | "blank"
+  spread      | "spread right|left NAME"
 }
 
 // A line that's neither empty nor a comment. `words` are those after the keyword.
@@ -36,8 +38,20 @@ fn Line.whole_number(self) -> Positive {
   fail @mistake("expected a whole number from 1 up, but found `{word}`")
 }
 
+fn Line.half(self) -> Half {
+  [word, _, ..] = @words else fail @malformed()
+  side = Side.from_name(word) else fail @malformed()
+  Half { spread: @words[1..].join(" "), side }
+}
+
 // The plan as far as it has been read.
-type Draft { multiple: Positive? = none, chapter: Text? = none, pages: List<Page> = [] }
+type Draft {
+  multiple: Positive? = none,
+  chapter: Text? = none,
+  pages: List<Page> = [],
+  can_mark_last_page: Bool = false,
+  lines_of_halves: Map<Half, Int> = Map(),
+}
 
 fn set_once<T>(edit setting: T?, take value: T, line: Line) {
   if setting is not none { fail line.mistake("`{line.keyword.name}` is given twice") }
@@ -49,13 +63,37 @@ fn missing(keyword: Keyword) -> Mistake {
 }
 
 fn Draft.add_page(edit self, line: Line, take source: Source) {
+  @can_mark_last_page = source is not :blank
   @pages.push(Page { line: line.number, source })
+}
+
+// Returns the page that a mark on this line belongs to.
+fn Draft.marked_page(self, line: Line) -> edit Page fails Mistake {
+  if not @can_mark_last_page {
+    fail line.mistake("`{line.keyword.name}` has to follow the `page` or `insert` that it's on")
+  }
+
+  @pages.last() else panic("a page was added")
+}
+
+fn Draft.add_half(edit self, line: Line) {
+  half = line.half()
+  if @lines_of_halves.get(half) is some(earlier) {
+    fail line.mistake("the {half.side.name} half of `{half.spread}` is already on line {earlier}")
+  }
+
+  @lines_of_halves[half] = line.number
+  edit page = @marked_page(line)
+  set_once(edit page.half, half, line)
 }
 
 fn Draft.add(edit self, line: Line) {
   match line.keyword {
     :multiple => set_once(edit @multiple, line.whole_number(), line)
-    :chapter => @chapter = line.title()
+    :chapter => {
+      @chapter = line.title()
+      @can_mark_last_page = false
+    }
     :page => {
       chapter = @chapter else fail line.mistake("a `chapter` line has to come before its pages")
       @add_page(line, :magazine(Original { chapter, number: line.whole_number() }))
@@ -65,6 +103,7 @@ fn Draft.add(edit self, line: Line) {
       if not line.words.is_empty() { fail line.malformed() }
       @add_page(line, :blank)
     }
+    :spread => @add_half(line)
   }
 }
 

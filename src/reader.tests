@@ -37,3 +37,17 @@ test "a plan that leaves something out is refused" {
   expect refusal("blank") == "the plan needs a line `multiple PAGES`"
   expect refusal("multiple 8") == "the plan has no pages"
 }
+
+test "a mark needs a page to be on" {
+  before = each("", "blank", "insert A\nblank", "insert A\nchapter B")
+  expect refusal("{before}\nspread left X")
+    .ends_with(": `spread` has to follow the `page` or `insert` that it's on")
+}
+
+test "a half has a side and a name, and is on just one page" {
+  expect refusal("insert A\n{each("spread", "spread left", "spread up X")}")
+    == "line 2: expected `spread right|left NAME`"
+  expect refusal("insert A\nspread left X\nspread right X") == "line 3: `spread` is given twice"
+  expect refusal("insert A\nspread left X\ninsert B\nspread left X")
+    == "line 4: the left half of `X` is already on line 2"
+}

@@ -1,7 +1,9 @@
 // Puts the findings into words.
 import printf
+import ./binding { PageNumber }
 import ./findings { Findings }
-import ./plan { Plan }
+import ./plan { Page, Plan }
+import ./spreads { SplitSpread }
 
 // Returns nothing for a section without entries. Entries quote the plan, which may hold control
 // characters.
@@ -9,6 +11,34 @@ fn section(heading: Str, entries: [Text]) -> Text {
   if entries.is_empty() { return "" }
   lines = entries.map(entry => "  {printf.replace_control_chars(entry)}\n").join("")
   "{heading}\n{lines}\n"
+}
+
+fn page_at(plan: Plan, number: PageNumber) -> read Page {
+  plan.pages.get(number - 1) else panic("findings only name pages of their plan")
+}
+
+// Names a page of the book, with the line of the plan to change.
+fn locate(plan: Plan, number: PageNumber) -> Text {
+  "page {number} (line {page_at(plan, number).line})"
+}
+
+fn how_halves_miss(right: PageNumber, left: PageNumber) -> Text {
+  if left < right { return "the left half is read first" }
+  between = left - right - 1
+  if between == 0 { return "a page turn comes between its halves" }
+  "its halves have {between.with_noun("page")} between them"
+}
+
+fn spread_entry(plan: Plan, spread: SplitSpread) -> Text {
+  problem = match (spread.right, spread.left) {
+    (some(right), some(left)) => "{how_halves_miss(right, left)}. "
+      + "The right is on {locate(plan, right)} and the left on {locate(plan, left)}"
+    (some(right), none) => "the left half is missing. The right is on {locate(plan, right)}"
+    (none, some(left)) => "the right half is missing. The left is on {locate(plan, left)}"
+    (none, none) => panic("a split spread has at least one half")
+  }
+
+  "\"{spread.name}\": {problem}."
 }
 
 fn page_count_entries(plan: Plan, pages_short: Int) -> List<Text> {
@@ -25,5 +55,7 @@ fn verdict(plan: Plan, findings: Findings) -> Text {
 }
 
 pub fn describe(plan: Plan, findings: Findings) -> Text {
-  section("Page count", page_count_entries(plan, findings.pages_short)) + verdict(plan, findings)
+  section("Split spreads", findings.split_spreads.map(spread => spread_entry(plan, spread)))
+    + section("Page count", page_count_entries(plan, findings.pages_short))
+    + verdict(plan, findings)
 }
