@@ -1,8 +1,14 @@
 // Applies every rule to a plan.
+import ./binding { PageNumber }
 import ./plan { Plan, Positive }
 import ./spreads { SplitSpread, split_spreads }
+import ./surprises { spoiled_surprises }
 
-pub data Findings { split_spreads: List<SplitSpread>, pages_short: Int }
+pub data Findings {
+  split_spreads: List<SplitSpread>,
+  spoiled_surprises: List<PageNumber>,
+  pages_short: Int,
+}
 
 // Returns the fewest pages to add to reach a count that the printer takes.
 fn pages_short(count: Size, multiple: Positive) -> Int {
@@ -20,11 +26,12 @@ expect pages_short(3, Int.max_value()) == Int.max_value() - 3
 pub fn examine(plan: Plan) -> Findings {
   Findings {
     split_spreads: split_spreads(plan.pages),
+    spoiled_surprises: spoiled_surprises(plan.pages),
     pages_short: pages_short(plan.pages.size, plan.multiple),
   }
 }
 
 pub fn Findings.fault_count(self) -> Int {
   count_faults = if @pages_short == 0 { 0 } else { 1 }
-  @split_spreads.size + count_faults
+  @split_spreads.size + @spoiled_surprises.size + count_faults
 }

@@ -85,6 +85,27 @@ test "a spread fails if it's split, reversed or incomplete" with scenarios {
   })
 }
 
+test "a surprise passes only on the first page after a turn" with scenarios {
+  reveal_page = "insert Unmasked\nsurprise It was Aki"
+  with_tool(() => {
+    expect check_plan(["blank", reveal_page]) == passed(["No faults in 2 pages."])
+    expect check_plan([reveal_page])
+      == one_fault("Spoiled surprises", `"It was Aki" is on page 1 (line 1), before any turn.`, 1)
+    expect check_plan(["blank", "blank", reveal_page]) == one_fault(
+      "Spoiled surprises",
+      `"It was Aki" is on page 3 (line 3), in view while page 2 is read.`,
+      pages: 3,
+    )
+  })
+}
+
+test "a spread is a surprise by its right half, and not by its left" with scenarios {
+  with_tool(() => {
+    expect check_plan(["blank", right_half, "surprise Wave", left_half]).exit_code == 0
+    expect check_plan(["blank", right_half, left_half, "surprise Wave"]).exit_code == 1
+  })
+}
+
 test "control characters in a plan don't reach the terminal" with scenarios {
   with_tool(() => {
     report = run_command("--layout", input: "multiple 1\ninsert \u{1b}c\nspread left \u{1b}c")

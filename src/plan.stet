@@ -6,7 +6,7 @@ pub type Positive = Int where it >= 1
 pub data Plan { multiple: Positive, pages: List<Page> }
 
 // `line` is where the plan lists this page.
-pub data Page { line: Int, source: Source, half: Half? = none }
+pub data Page { line: Int, source: Source, half: Half? = none, surprise: Text? = none }
 
 pub type Source = magazine(Original) | insert(title: Text) | blank
 

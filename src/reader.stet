@@ -18,6 +18,7 @@ table Keyword | form: Str {
   insert      | "insert TITLE"
   blank       | "blank"
   spread      | "spread right|left NAME"
+  surprise    | "surprise TITLE"
 }
 
 // A line that's neither empty nor a comment. `words` are those after the keyword.
@@ -104,6 +105,7 @@ fn Draft.add(edit self, line: Line) {
       @add_page(line, :blank)
     }
     :spread => @add_half(line)
+    :surprise => set_once(edit @marked_page(line).surprise, line.title(), line)
   }
 }
 

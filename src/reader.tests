@@ -51,3 +51,9 @@ test "a half has a side and a name, and is on just one page" {
   expect refusal("insert A\nspread left X\ninsert B\nspread left X")
     == "line 4: the left half of `X` is already on line 2"
 }
+
+test "a surprise has a title, and a page has at most one" {
+  expect refusal("insert A\nsurprise") == "line 2: expected `surprise TITLE`"
+  expect refusal("insert A\nsurprise X\nsurprise Y") == "line 3: `surprise` is given twice"
+  expect refusal("blank\nsurprise X").starts_with("line 2: `surprise` has to follow")
+}

@@ -41,6 +41,12 @@ fn spread_entry(plan: Plan, spread: SplitSpread) -> Text {
   "\"{spread.name}\": {problem}."
 }
 
+fn surprise_entry(plan: Plan, number: PageNumber) -> Text {
+  title = page_at(plan, number).surprise else panic("a spoiled page has a surprise")
+  problem = if number == 1 { "before any turn" } else { "in view while page {number - 1} is read" }
+  "\"{title}\" is on {locate(plan, number)}, {problem}."
+}
+
 fn page_count_entries(plan: Plan, pages_short: Int) -> List<Text> {
   if pages_short == 0 { return [] }
   count = plan.pages.size
@@ -55,7 +61,10 @@ fn verdict(plan: Plan, findings: Findings) -> Text {
 }
 
 pub fn describe(plan: Plan, findings: Findings) -> Text {
-  section("Split spreads", findings.split_spreads.map(spread => spread_entry(plan, spread)))
+  spreads = findings.split_spreads.map(spread => spread_entry(plan, spread))
+  surprises = findings.spoiled_surprises.map(number => surprise_entry(plan, number))
+  section("Split spreads", spreads)
+    + section("Spoiled surprises", surprises)
     + section("Page count", page_count_entries(plan, findings.pages_short))
     + verdict(plan, findings)
 }
