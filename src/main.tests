@@ -1,13 +1,16 @@
 // These tests run the real main on a simulated machine.
 import server/scenarios { CommandResult, run_command, start_command, write_file }
 
+const b6 = "size 128 182\nbleed 3\nsafety 2\ngutter 10\n"
+
 fn with_tool(scene: fn()) {
-  scenarios.run(main, autostart: false, files: [("book.plan", "multiple 2\nblank\nblank\n")], scene)
+  plan = "{b6}multiple 2\nblank\nblank\n"
+  scenarios.run(main, autostart: false, files: [("book.plan", plan)], scene)
 }
 
 // Checks a plan that's given on standard input.
 fn check_plan(lines: [Str], multiple: Int = 1) -> CommandResult {
-  run_command("", input: "{lines.join("\n")}\nmultiple {multiple}\n")
+  run_command("", input: "{lines.join("\n")}\nmultiple {multiple}\n{b6}")
 }
 
 fn passed(lines: [Str]) -> CommandResult { CommandResult { stdout: lines.join("\n") + "\n" } }
@@ -108,14 +111,14 @@ test "a spread is a surprise by its right half, and not by its left" with scenar
 
 test "control characters in a plan don't reach the terminal" with scenarios {
   with_tool(() => {
-    report = run_command("--layout", input: "multiple 1\ninsert \u{1b}c\nspread left \u{1b}c")
+    report = run_command("--layout", input: "{b6}multiple 1\ninsert \u{1b}c\nspread left \u{1b}c")
     expect report.stdout.count("\u{fffd}c") == 2
     expect not check_plan(["\u{1b}c"]).stderr.contains("\u{1b}")
   })
 }
 
 test "--layout shows the pages as they lie in the open book" with scenarios {
-  plan = "multiple 4\ninsert Title\nchapter One\npage 40\npage 41\nblank"
+  plan = "{b6}multiple 4\ninsert Title\nchapter One\npage 40\npage 41\nblank"
   with_tool(() => {
     expect run_command("--layout", input: plan) == passed([
       "                 Left     |     Right",
@@ -131,7 +134,7 @@ test "--layout shows the pages as they lie in the open book" with scenarios {
 test "a plan comes from a file or from standard input" with scenarios {
   with_tool(() => {
     expect run_command("book.plan") == passed(["No faults in 2 pages."])
-    expect run_command("-", input: "multiple 1\nblank") == passed(["No faults in 1 page."])
+    expect run_command("-", input: "{b6}multiple 1\nblank") == passed(["No faults in 1 page."])
     expect run_command("--help").stdout.contains("usage")
   })
 }

@@ -1,12 +1,19 @@
 // What the editor supplies: the pages in reading order, and what the printer requires.
 import ./binding { Side }
+import ./paper { Paper, Rectangle }
 
 pub type Positive = Int where it >= 1
 
-pub data Plan { multiple: Positive, pages: List<Page> }
+pub data Plan { paper: Paper, multiple: Positive, pages: List<Page> }
 
 // `line` is where the plan lists this page.
-pub data Page { line: Int, source: Source, half: Half? = none, surprise: Text? = none }
+pub data Page {
+  line: Int,
+  source: Source,
+  half: Half? = none,
+  surprise: Text? = none,
+  boxes: List<LetteringBox> = [],
+}
 
 pub type Source = magazine(Original) | insert(title: Text) | blank
 
@@ -15,6 +22,8 @@ pub data Original { chapter: Text, number: Positive }
 
 // One side of the two-page picture that's named `spread`.
 pub data Half { spread: Text, side: Side }
+
+pub data LetteringBox { line: Int, area: Rectangle, words: Text }
 
 pub fn Source.describe(self) -> Text {
   match self {

@@ -1,7 +1,8 @@
 // Reads the text of a plan. README.md describes the format.
 import unicode
 import ./binding { Side }
-import ./plan { Half, Original, Page, Plan, Positive, Source }
+import ./paper { Length, Margin, Millimeters, Paper, Position, Rectangle, max_length }
+import ./plan { Half, LetteringBox, Original, Page, Plan, Positive, Source }
 
 // `line` is none if the mistake is something that the plan leaves out.
 pub data Mistake { line: Int?, message: Text }
@@ -12,6 +13,10 @@ pub fn Mistake.describe(self) -> Text {
 
 // Every line starts with one of these words.
 table Keyword | form: Str {
+  size        | "size WIDTH HEIGHT"
+  bleed       | "bleed MILLIMETERS"
+  safety      | "safety MILLIMETERS"
+  gutter      | "gutter MILLIMETERS"
   multiple    | "multiple PAGES"
   chapter     | "chapter TITLE"
   page        | "page NUMBER"
@@ -19,6 +24,7 @@ table Keyword | form: Str {
   blank       | "blank"
   spread      | "spread right|left NAME"
   surprise    | "surprise TITLE"
+  box         | "box X Y WIDTH HEIGHT WORDS"
 }
 
 // A line that's neither empty nor a comment. `words` are those after the keyword.
@@ -39,6 +45,41 @@ fn Line.whole_number(self) -> Positive {
   fail @mistake("expected a whole number from 1 up, but found `{word}`")
 }
 
+fn Line.position(self, word: Str) -> Position {
+  if Millimeters.read(word) is some(number) and Position.of(number) is some(position) {
+    return position
+  }
+
+  limits = "at most 3 decimal places, and within {max_length.to_int(:down).with_commas()} of 0"
+  fail @mistake("expected millimeters ({limits}), but found `{word}`")
+}
+
+fn Line.length(self, word: Str) -> Length {
+  Length.of(@position(word)) else fail @mistake("a width or a height has to be more than 0")
+}
+
+fn Line.margin(self) -> Margin {
+  [word] = @words else fail @malformed()
+  Margin.of(@position(word)) else fail @mistake("`{@keyword.name}` can't be less than 0")
+}
+
+fn Line.page_size(self) -> (Length, Length) {
+  [width, height] = @words else fail @malformed()
+  (@length(width), @length(height))
+}
+
+fn Line.box(self) -> LetteringBox {
+  [x, y, width, height, _, ..] = @words else fail @malformed()
+  area = Rectangle {
+    x: @position(x),
+    y: @position(y),
+    width: @length(width),
+    height: @length(height),
+  }
+
+  LetteringBox { line: @number, area, words: @words[4..].join(" ") }
+}
+
 fn Line.half(self) -> Half {
   [word, _, ..] = @words else fail @malformed()
   side = Side.from_name(word) else fail @malformed()
@@ -47,6 +88,10 @@ fn Line.half(self) -> Half {
 
 // The plan as far as it has been read.
 type Draft {
+  page_size: (Length, Length)? = none,
+  bleed: Margin? = none,
+  safety: Margin? = none,
+  gutter: Margin? = none,
   multiple: Positive? = none,
   chapter: Text? = none,
   pages: List<Page> = [],
@@ -90,6 +135,10 @@ fn Draft.add_half(edit self, line: Line) {
 
 fn Draft.add(edit self, line: Line) {
   match line.keyword {
+    :size => set_once(edit @page_size, line.page_size(), line)
+    :bleed => set_once(edit @bleed, line.margin(), line)
+    :safety => set_once(edit @safety, line.margin(), line)
+    :gutter => set_once(edit @gutter, line.margin(), line)
     :multiple => set_once(edit @multiple, line.whole_number(), line)
     :chapter => {
       @chapter = line.title()
@@ -106,7 +155,22 @@ fn Draft.add(edit self, line: Line) {
     }
     :spread => @add_half(line)
     :surprise => set_once(edit @marked_page(line).surprise, line.title(), line)
+    :box => @marked_page(line).boxes.push(line.box())
   }
+}
+
+// No measurement has a default, since a forgotten one would let lost lettering pass.
+fn Draft.paper(self) -> Paper {
+  (width, height) = @page_size else fail missing(:size)
+  bleed = @bleed else fail missing(:bleed)
+  safety = @safety else fail missing(:safety)
+  gutter = @gutter else fail missing(:gutter)
+  measured = Paper { width, height, bleed, safety, gutter }
+  if not measured.has_readable_area() {
+    fail Mistake { line: none, message: "`gutter` and `safety` leave none of the page to read" }
+  }
+
+  measured
 }
 
 fn Draft.finish(take self) -> Plan {
@@ -115,7 +179,7 @@ fn Draft.finish(take self) -> Plan {
     fail Mistake { line: none, message: "the plan has no pages" }
   }
 
-  Plan { multiple, pages: @pages }
+  Plan { paper: @paper(), multiple, pages: @pages }
 }
 
 pub fn read_plan(text: Str) -> Plan {

@@ -1,3 +1,5 @@
+const b6 = "size 128 182\nbleed 3\nsafety 2\ngutter 9.5"
+
 // Returns the line and the message with which a plan is refused.
 fn refusal(text: Str) -> Text {
   _ = read_plan(text) catch mistake { return mistake.describe() }
@@ -5,7 +7,8 @@ fn refusal(text: Str) -> Text {
 }
 
 test "pages are read in order, with their lines" {
-  plan = read_plan("# A note\nmultiple 8\n\ninsert Title page\nchapter Issue #3\n  page 41\nblank")
+  plan =
+    read_plan("# A note\nmultiple 8\n\ninsert Title page\nchapter Issue #3\n  page 41\nblank\n{b6}")
   expect plan.multiple == 8
   expect plan.pages == [
     Page { line: 4, source: :insert("Title page") },
@@ -15,7 +18,7 @@ test "pages are read in order, with their lines" {
 }
 
 test "a byte-order mark, CR LF, tabs and ideographic spaces are accepted" {
-  plan = read_plan("\u{feff}multiple\t8\r\n\u{3000}insert\u{3000}目次\r\n")
+  plan = read_plan("\u{feff}multiple\t8\r\n\u{3000}insert\u{3000}目次\r\n{b6}")
   expect plan.pages == [Page { line: 2, source: :insert("目次") }]
 }
 
@@ -56,4 +59,37 @@ test "a surprise has a title, and a page has at most one" {
   expect refusal("insert A\nsurprise") == "line 2: expected `surprise TITLE`"
   expect refusal("insert A\nsurprise X\nsurprise Y") == "line 3: `surprise` is given twice"
   expect refusal("blank\nsurprise X").starts_with("line 2: `surprise` has to follow")
+}
+
+test "measurements and boxes are read exactly" {
+  plan = read_plan("{b6}\nmultiple 1\ninsert A\nbox -1.5 2 3.125 4 Look  out!")
+  expect plan.paper == Paper { width: 128, height: 182, bleed: 3, safety: 2, gutter: 9.5 }
+
+  area = Rectangle { x: -1.5, y: 2, width: 3.125, height: 4 }
+  expect plan.pages[0].boxes == [LetteringBox { line: 7, area, words: "Look out!" }]
+}
+
+test "a measurement that makes no sense is refused" {
+  expect refusal("size 128") == "line 1: expected `size WIDTH HEIGHT`"
+  expect refusal("bleed 3 mm") == "line 1: expected `bleed MILLIMETERS`"
+  expect refusal("gutter -1") == "line 1: `gutter` can't be less than 0"
+  expect refusal("size 128 0") == "line 1: a width or a height has to be more than 0"
+  expect refusal("insert A\nbox 1 2 -3 4 Hi") == "line 2: a width or a height has to be more than 0"
+  expect refusal("insert A\nbox 1 2 3 4") == "line 2: expected `box X Y WIDTH HEIGHT WORDS`"
+  expect refusal("blank\nbox 1 2 3 4 Hi").starts_with("line 2: `box` has to follow")
+  expect refusal("multiple 1\nblank\n{b6.replace("9.5", "126")}")
+    == "`gutter` and `safety` leave none of the page to read"
+
+  word = each("3mm", "1,5", "0.0001", "1000000.001", "-1e30", "NaN")
+  expect refusal("bleed {word}")
+    == "line 1: expected millimeters "
+      + "(at most 3 decimal places, and within 1,000,000 of 0), but found `{word}`"
+}
+
+test "each measurement is given exactly once" {
+  line = b6.lines()[each(0..4)]
+  keyword = line.cut(' ').0
+  expect refusal("{b6}\n{line}") == "line 5: `{keyword}` is given twice"
+  expect refusal("multiple 1\nblank\n{b6.replace(line, "")}")
+    .starts_with("the plan needs a line `{keyword} ")
 }

@@ -18,11 +18,13 @@ expect_text() {
   grep -qF -- "$2" "$1" || { echo "expected '$2' in $1, but got: $(cat "$1")"; exit 1; }
 }
 
-printf 'multiple 2\ninsert Title\nblank\n' > sound.plan
+printer='size 128 182\nbleed 3\nsafety 2\ngutter 10\nmultiple 2\n'
+
+printf '%b' "$printer" 'insert Title\nblank\n' > sound.plan
 expect_exit 0 "$PROGRAM" sound.plan
 expect_text out 'No faults in 2 pages.'
 
-printf 'multiple 2\nblank\n' > short.plan
+printf '%b' "$printer" 'blank\n' > short.plan
 expect_exit 1 "$PROGRAM" < short.plan
 expect_text out '1 fault in 1 page.'
 
