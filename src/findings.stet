@@ -1,5 +1,6 @@
 // Applies every rule to a plan.
 import ./binding { PageNumber }
+import ./lettering { LostBox, lost_lettering }
 import ./plan { Plan, Positive }
 import ./spreads { SplitSpread, split_spreads }
 import ./surprises { spoiled_surprises }
@@ -7,6 +8,7 @@ import ./surprises { spoiled_surprises }
 pub data Findings {
   split_spreads: List<SplitSpread>,
   spoiled_surprises: List<PageNumber>,
+  lost_lettering: List<LostBox>,
   pages_short: Int,
 }
 
@@ -27,11 +29,12 @@ pub fn examine(plan: Plan) -> Findings {
   Findings {
     split_spreads: split_spreads(plan.pages),
     spoiled_surprises: spoiled_surprises(plan.pages),
+    lost_lettering: lost_lettering(plan.paper, plan.pages),
     pages_short: pages_short(plan.pages.size, plan.multiple),
   }
 }
 
 pub fn Findings.fault_count(self) -> Int {
   count_faults = if @pages_short == 0 { 0 } else { 1 }
-  @split_spreads.size + @spoiled_surprises.size + count_faults
+  @split_spreads.size + @spoiled_surprises.size + @lost_lettering.size + count_faults
 }

@@ -109,6 +109,26 @@ test "a spread is a surprise by its right half, and not by its left" with scenar
   })
 }
 
+test "lettering that was safe is lost when its page changes sides" with scenarios {
+  page = "insert Talk\nbox 6.5 50 20 30 Wait!\nbox 50 50 20 30 Why?"
+  with_tool(() => {
+    expect check_plan([page]) == passed(["No faults in 1 page."])
+    expect check_plan(["blank", page])
+      == one_fault("Lost lettering", `"Wait!" on page 2 (line 3) runs 6.5 mm into the spine.`, 2)
+  })
+}
+
+test "a box is one fault, however many edges it crosses" with scenarios {
+  with_tool(() => {
+    expect check_plan(["insert Blast", "box 0 0 134 188 BOOM"]) == one_fault(
+      "Lost lettering",
+      `"BOOM" on page 1 (line 2) runs 13 mm into the spine and 5 mm into the outer trim `
+        + "and 5 mm into the top trim and 5 mm into the bottom trim.",
+      pages: 1,
+    )
+  })
+}
+
 test "control characters in a plan don't reach the terminal" with scenarios {
   with_tool(() => {
     report = run_command("--layout", input: "{b6}multiple 1\ninsert \u{1b}c\nspread left \u{1b}c")

@@ -2,6 +2,8 @@
 import printf
 import ./binding { PageNumber }
 import ./findings { Findings }
+import ./lettering { LostBox }
+import ./paper { Edge, Overrun }
 import ./plan { Page, Plan }
 import ./spreads { SplitSpread }
 
@@ -47,6 +49,22 @@ fn surprise_entry(plan: Plan, number: PageNumber) -> Text {
   "\"{title}\" is on {locate(plan, number)}, {problem}."
 }
 
+table crossing(edge: Edge) -> Str {
+  :spine  => "into the spine"
+  :outer  => "into the outer trim"
+  :top    => "into the top trim"
+  :bottom => "into the bottom trim"
+}
+
+fn describe_overrun(overrun: Overrun) -> Text {
+  "{overrun.depth.text().without_trailing_zeros()} mm {crossing(overrun.edge)}"
+}
+
+fn lettering_entry(lost: LostBox) -> Text {
+  overruns = lost.overruns.map(overrun => describe_overrun(overrun)).join(" and ")
+  "\"{lost.box.words}\" on page {lost.page} (line {lost.box.line}) runs {overruns}."
+}
+
 fn page_count_entries(plan: Plan, pages_short: Int) -> List<Text> {
   if pages_short == 0 { return [] }
   count = plan.pages.size
@@ -65,6 +83,7 @@ pub fn describe(plan: Plan, findings: Findings) -> Text {
   surprises = findings.spoiled_surprises.map(number => surprise_entry(plan, number))
   section("Split spreads", spreads)
     + section("Spoiled surprises", surprises)
+    + section("Lost lettering", findings.lost_lettering.map(lost => lettering_entry(lost)))
     + section("Page count", page_count_entries(plan, findings.pages_short))
     + verdict(plan, findings)
 }
