@@ -1,5 +1,6 @@
 // Applies every rule to a plan.
 import ./binding { PageNumber }
+import ./displacement { Run, displaced_runs }
 import ./lettering { LostBox, lost_lettering }
 import ./plan { Plan, Positive }
 import ./spreads { SplitSpread, split_spreads }
@@ -10,6 +11,7 @@ pub data Findings {
   spoiled_surprises: List<PageNumber>,
   lost_lettering: List<LostBox>,
   pages_short: Int,
+  displaced_runs: List<Run>,  // These explain faults, and aren't faults themselves.
 }
 
 // Returns the fewest pages to add to reach a count that the printer takes.
@@ -31,6 +33,7 @@ pub fn examine(plan: Plan) -> Findings {
     spoiled_surprises: spoiled_surprises(plan.pages),
     lost_lettering: lost_lettering(plan.paper, plan.pages),
     pages_short: pages_short(plan.pages.size, plan.multiple),
+    displaced_runs: displaced_runs(plan.pages),
   }
 }
 

@@ -129,6 +129,23 @@ test "a box is one fault, however many edges it crosses" with scenarios {
   })
 }
 
+test "displaced pages are explained, but aren't faults" with scenarios {
+  pages: List<Str> = ["chapter One", "page 40", "insert Sketch", "page 41", "blank", "page 42"]
+  with_tool(() => {
+    expect check_plan(pages + ["page 43", "blank", "page 44", "page 46"]) == passed([
+      "Displaced pages",
+      "  Page 1 has changed sides. No insertion is behind this: "
+        + "page 1 (line 2) opens the book, but was a right-hand page in the magazine.",
+      "  Pages 5 to 6 have changed sides. "
+        + "The earliest insertion behind this is page 4 (line 5): blank.",
+      "  Page 9 has changed sides. No insertion is behind this: "
+        + "page 9 (line 10) and the page before it were both right-hand pages in the magazine.",
+      "",
+      "No faults in 9 pages.",
+    ])
+  })
+}
+
 test "control characters in a plan don't reach the terminal" with scenarios {
   with_tool(() => {
     report = run_command("--layout", input: "{b6}multiple 1\ninsert \u{1b}c\nspread left \u{1b}c")

@@ -1,6 +1,7 @@
 // Puts the findings into words.
 import printf
-import ./binding { PageNumber }
+import ./binding { PageNumber, side_of }
+import ./displacement { Run }
 import ./findings { Findings }
 import ./lettering { LostBox }
 import ./paper { Edge, Overrun }
@@ -72,6 +73,31 @@ fn page_count_entries(plan: Plan, pages_short: Int) -> List<Text> {
   ["{count} isn't a multiple of {plan.multiple}. Add {pages_short} at the end{removal}."]
 }
 
+fn cause_of(plan: Plan, run: Run) -> Text {
+  if run.insertion is some(number) {
+    return "The earliest insertion behind this is {locate(plan, number)}: "
+      + page_at(plan, number).source.describe()
+  }
+
+  reason = if run.first == 1 {
+    "opens the book, but was a right-hand page"
+  } else {
+    "and the page before it were both {side_of(run.first - 1).name}-hand pages"
+  }
+
+  "No insertion is behind this: {locate(plan, run.first)} {reason} in the magazine"
+}
+
+fn run_entry(plan: Plan, run: Run) -> Text {
+  pages = if run.first == run.last {
+    "Page {run.first} has"
+  } else {
+    "Pages {run.first} to {run.last} have"
+  }
+
+  "{pages} changed sides. {cause_of(plan, run)}."
+}
+
 fn verdict(plan: Plan, findings: Findings) -> Text {
   count = findings.fault_count()
   faults = if count == 0 { "No faults" } else { count.with_noun("fault") }
@@ -85,5 +111,6 @@ pub fn describe(plan: Plan, findings: Findings) -> Text {
     + section("Spoiled surprises", surprises)
     + section("Lost lettering", findings.lost_lettering.map(lost => lettering_entry(lost)))
     + section("Page count", page_count_entries(plan, findings.pages_short))
+    + section("Displaced pages", findings.displaced_runs.map(run => run_entry(plan, run)))
     + verdict(plan, findings)
 }
