@@ -1,10 +1,10 @@
 // Applies every rule to a plan.
 import ./binding { PageNumber }
 import ./displacement { Run, displaced_runs }
-import ./lettering { LostBox, lost_lettering }
+import ./lettering { LostBox, is_lost, lost_lettering }
 import ./plan { Plan, Positive }
-import ./spreads { SplitSpread, split_spreads }
-import ./surprises { spoiled_surprises }
+import ./spreads { SplitSpread, is_split, split_spreads }
+import ./surprises { is_spoiled, spoiled_surprises }
 
 pub data Findings {
   split_spreads: List<SplitSpread>,
@@ -27,7 +27,19 @@ expect pages_short(32, 16) == 0
 expect pages_short(33, 16) == 15
 expect pages_short(3, Int.max_value()) == Int.max_value() - 3
 
+spec fn is_fit_to_print(plan: Plan) -> Bool {
+  plan.pages.size % plan.multiple == 0
+    and (every number in 1..=plan.pages.size { not is_split(plan.pages, number) })
+    and (every number in 1..=plan.pages.size { not is_spoiled(plan.pages, number) })
+    and every index, page in plan.pages {
+      every box in page.boxes { not is_lost(plan.paper, index + 1, box) }
+    }
+}
+
 pub fn examine(plan: Plan) -> Findings {
+  // A book passes if it keeps every rule, and only then.
+  claim (result.fault_count() == 0) == is_fit_to_print(plan)
+
   Findings {
     split_spreads: split_spreads(plan.pages),
     spoiled_surprises: spoiled_surprises(plan.pages),
