@@ -1,5 +1,6 @@
 // These tests run the real main on a simulated machine.
 import server/scenarios { CommandResult, run_command, start_command, write_file }
+import ./model
 
 const b6 = "size 128 182\nbleed 3\nsafety 2\ngutter 10\n"
 
@@ -192,5 +193,14 @@ test "a reader that goes away ends the tool with 141" with scenarios {
     process = start_command("book.plan")
     process.close_output()
     expect process.wait_for_exit(1m) == 141
+  })
+}
+
+test "the whole report matches a simple model" (steps: List<model.Step>, multiple: model.Multiple)
+    with scenarios {
+  book = model.gather(steps, multiple)
+  with_tool(() => {
+    outcome = run_command("", input: book.plan())
+    expect (Int(outcome.exit_code), outcome.stdout) == book.outcome()
   })
 }

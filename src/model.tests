@@ -1,0 +1,201 @@
+// A slow model of the whole program, which shares no code with it. It lays the pages out opening by
+// opening, where the program goes by whether a page's number is odd.
+
+// There are few names and coordinates, so that halves often meet and boxes often touch a limit.
+pub type Name = storm | duel
+pub type Coordinate = Int where -1 <= it <= 9
+pub type Multiple = Int where 1 <= it <= 8
+
+pub data Marks { is_surprise: Bool = false, boxes: List<(Coordinate, Coordinate)> = [] }
+
+// What the editor does next with the magazine.
+pub type Step =
+  | take_page(Marks)
+  | drop_page
+  | take_half(Name, is_right: Bool)
+  | take_spread(Name)
+  | insert(Marks)
+  | insert_blank
+
+// Boxes are 2 mm wide and 3 mm high. The trimmed page runs from 1 to 10 across and 1 to 11 down.
+const printer: List<Str> = ["size 9 10", "bleed 1", "safety 1", "gutter 3", "chapter One"]
+
+data Sheet { line: Int, title: Text, was_right: Bool?, half: (Name, Bool)?, marks: Marks }
+
+pub type Book { lines: List<Text>, multiple: Multiple, sheets: List<Sheet> = [] }
+
+fn hand(is_right: Bool) -> Str {
+  if is_right { "right" } else { "left" }
+}
+
+// The first page lies alone on the left. Each turn then shows a right page and a left one.
+fn right_hand_pages(count: Int) -> List<Int> {
+  var pages = List<Int>()
+  for page in 2..=count by 2 { pages.push(page) }
+  pages
+}
+
+fn Book.page_of(self, half: (Name, Bool)) -> Int? {
+  @sheets.find_where(sheet => sheet.half == half).map(index => index + 1)
+}
+
+fn Book.add(edit self, line: Str, was_right: Bool?, half: (Name, Bool)?, marks: Marks) {
+  // A plan that gives a half twice is refused, so a repeat becomes an ordinary page.
+  new_half = if half is some(given) and @page_of(given) is none { half } else { none }
+  @lines.push(line)
+  title = line.trim_prefix("insert ")
+  @sheets.push(Sheet { line: @lines.size, title, was_right, half: new_half, marks })
+  for (x, y) in marks.boxes { @lines.push("box {x} {y} 2 3 Hey") }
+  if marks.is_surprise { @lines.push("surprise Boo") }
+  if new_half is some((name, is_right)) { @lines.push("spread {hand(is_right)} {name.name}") }
+}
+
+fn Book.take_page(edit self, edit number: Int, half: (Name, Bool)?, marks: Marks = Marks {}) {
+  number += 1
+  @add("page {number}", right_hand_pages(number).has(number), half, marks)
+}
+
+pub fn gather(steps: [Step], multiple: Multiple) -> Book {
+  var book = Book { lines: printer.map(line => Text(line)) + ["multiple {multiple}"], multiple }
+  var magazine_page = 0
+  for step in steps {
+    match step {
+      :take_page(marks) => book.take_page(edit magazine_page, none, marks)
+      :drop_page => magazine_page += 1
+      :take_half(name, is_right) => book.take_page(edit magazine_page, (name, is_right))
+      :take_spread(name) => for is_right in [true, false] {
+        book.take_page(edit magazine_page, (name, is_right))
+      }
+      :insert(marks) => book.add("insert Extra", none, none, marks)
+      :insert_blank => book.add("blank", none, none, Marks {})
+    }
+  }
+
+  book
+}
+
+pub fn Book.plan(self) -> Text { @lines.join("\n") }
+
+fn Book.is_right(self, page: Int) -> Bool { right_hand_pages(@sheets.size).has(page) }
+
+fn Book.at(self, page: Int) -> Text { "page {page} (line {@sheets[page - 1].line})" }
+
+fn Book.spread_fault(self, name: Name) -> Text? {
+  match (@page_of((name, true)), @page_of((name, false))) {
+    (none, none) => none
+    (some(right), none) => "the left half is missing. The right is on {@at(right)}"
+    (none, some(left)) => "the right half is missing. The left is on {@at(left)}"
+    (some(right), some(left)) => {
+      if @is_right(right) and left == right + 1 { return none }
+      how = match left - right {
+        1 => "a page turn comes between its halves"
+        gap if gap > 1 => "its halves have {(gap - 1).with_noun("page")} between them"
+        else => "the left half is read first"
+      }
+
+      "{how}. The right is on {@at(right)} and the left on {@at(left)}"
+    }
+  }
+}
+
+fn Book.spreads(self) -> List<Text> {
+  names = Set.of(@sheets.filter_map(sheet => sheet.half.map(half => half.0))).keys()
+  names.filter_map(name => @spread_fault(name).map(fault => "\"{name.name}\": {fault}."))
+}
+
+fn Book.surprises(self) -> List<Text> {
+  var entries = List<Text>()
+  for index, sheet in @sheets {
+    if not sheet.marks.is_surprise or @is_right(index + 1) { continue }
+    why = if index == 0 { "before any turn" } else { "in view while page {index} is read" }
+    entries.push("\"Boo\" is on {@at(index + 1)}, {why}.")
+  }
+
+  entries
+}
+
+fn Book.lettering(self) -> List<Text> {
+  var entries = List<Text>()
+  for index, sheet in @sheets {
+    for at, (x, y) in sheet.marks.boxes {
+      // Across, 4 to 9 can be read on a right page and 2 to 7 on a left one. Down, 2 to 10 can.
+      (spine, outer) = if @is_right(index + 1) { (4 - x, x + 2 - 9) } else { (x + 2 - 7, 2 - x) }
+      var losses = List<Text>()
+      if spine > 0 { losses.push("{spine} mm into the spine") }
+      if outer > 0 { losses.push("{outer} mm into the outer trim") }
+      if y < 2 { losses.push("{2 - y} mm into the top trim") }
+      if y + 3 > 10 { losses.push("{y + 3 - 10} mm into the bottom trim") }
+      if losses.is_empty() { continue }
+      place = "page {index + 1} (line {sheet.line + at + 1})"
+      entries.push("\"Hey\" on {place} runs {losses.join(" and ")}.")
+    }
+  }
+
+  entries
+}
+
+fn Book.page_count(self) -> List<Text> {
+  count = @sheets.size
+  var enough = 0
+  while enough < count { enough += @multiple }
+  if enough == count { return [] }
+  fewer = enough - @multiple
+  removal = if fewer > 0 { ", or take out {count - fewer}" } else { "" }
+  ["{count} isn't a multiple of {@multiple}. Add {enough - count} at the end{removal}."]
+}
+
+fn Book.cause(self, first: Int) -> Text {
+  var earliest = first
+  while earliest > 1 and @sheets[earliest - 2].was_right is none { earliest -= 1 }
+  if earliest < first {
+    return "The earliest insertion behind this is {@at(earliest)}: {@sheets[earliest - 1].title}"
+  }
+
+  side = hand(@sheets[first - 1].was_right == true)
+  why = if first == 1 {
+    "opens the book, but was a {side}-hand page"
+  } else {
+    "and the page before it were both {side}-hand pages"
+  }
+
+  "No insertion is behind this: {@at(first)} {why} in the magazine"
+}
+
+fn Book.runs(self) -> List<Text> {
+  var magazine_pages = List<(Int, Bool)>()
+  for index, sheet in @sheets {
+    was_right = sheet.was_right else continue
+    magazine_pages.push((index + 1, was_right != @is_right(index + 1)))
+  }
+
+  var entries = List<Text>()
+  for group in magazine_pages.chunks_by(page => page.1) {
+    (first, has_moved) = group[0]
+    last = group[group.size - 1].0
+    pages = if first == last { "Page {first} has" } else { "Pages {first} to {last} have" }
+    if has_moved { entries.push("{pages} changed sides. {@cause(first)}.") }
+  }
+
+  entries
+}
+
+// Returns the exit code and standard output that the program should give.
+pub fn Book.outcome(self) -> (Int, Text) {
+  if @sheets.is_empty() { return (2, "") }
+  sections: List<(Str, List<Text>)> = [
+    ("Split spreads", @spreads()),
+    ("Spoiled surprises", @surprises()),
+    ("Lost lettering", @lettering()),
+    ("Page count", @page_count()),
+    ("Displaced pages", @runs()),
+  ]
+
+  var report = ""
+  for (heading, entries) in sections {
+    if not entries.is_empty() { report.add("{heading}\n  {entries.join("\n  ")}\n\n") }
+  }
+
+  faults = sections[..4].sum(section => section.1.size)
+  verdict = if faults == 0 { "No faults" } else { faults.with_noun("fault") }
+  (min(faults, 1), "{report}{verdict} in {@sheets.size.with_noun("page")}.\n")
+}
