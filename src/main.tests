@@ -22,6 +22,37 @@ fn refused(message: Str) -> CommandResult {
   CommandResult { exit_code: 2, stderr: "pageturn: {message}\n" }
 }
 
+const lighthouse: [u8] = embed "../examples/lighthouse.plan"
+
+test "one inserted sketch is behind all four faults of the example" with scenarios {
+  with_tool(() => {
+    write_file("lighthouse.plan", lighthouse)
+    expect run_command("lighthouse.plan") == faulted([
+      "Split spreads",
+      `  "The wave": a page turn comes between its halves. `
+        + "The right is on page 5 (line 17) and the left on page 6 (line 19).",
+      "",
+      "Spoiled surprises",
+      `  "The keeper is her father" is on page 7 (line 22), in view while page 6 is read.`,
+      "",
+      "Lost lettering",
+      `  "Hold on!" on page 6 (line 21) runs 7 mm into the spine.`,
+      "",
+      "Page count",
+      "  9 isn't a multiple of 8. Add 7 at the end, or take out 1.",
+      "",
+      "Displaced pages",
+      "  Pages 5 to 8 have changed sides. "
+        + "The earliest insertion behind this is page 4 (line 14): Character sketch.",
+      "",
+      "4 faults in 9 pages.",
+    ])
+
+    mended = lighthouse.utf8_lossy().replace("insert Character sketch", "")
+    expect run_command("", input: mended) == passed(["No faults in 8 pages."])
+  })
+}
+
 test "every kind of page counts toward the printer's multiple" with scenarios {
   pages: List<Str> = ["insert Title", "chapter One", "page 2", "page 3", "blank"]
   with_tool(() => {
