@@ -16,3 +16,14 @@
 5. Every displaced page is in one reported run, and the insertion that's named is the earliest behind that run.
 6. Nothing that's sound is reported as a fault.
 7. A plan with a line that can't be understood is refused, and never passed with that line skipped.
+
+## Other rules that a user would notice
+- Lettering that exactly touches a limit passes. A box that lies off the artwork is a fault, not a mistake in the plan.
+- A box is one fault however many edges it crosses, and so is a spread.
+- A spread with a missing half is a fault. A plan that gives the same half twice is refused.
+- A page has at most one half of a spread and one surprise. A blank can have no marks.
+- Insertions inside a run don't end it, as long as the magazine pages after them are still displaced.
+- Magazine page numbers may skip or repeat, since advertisements are dropped and each issue starts again.
+- No measurement has a default. A plan is refused if it lacks one, has no pages, or has margins that leave nothing to read.
+- A length is never rounded: one with a fourth decimal place, or beyond a kilometer, is refused.
+- Only a plan's first mistake is reported, and such a plan gets no verdict.
