@@ -57,6 +57,8 @@ pub fn displaced_runs(pages: [Page]) -> List<Run> {
     invariant last_in_place <= index and (last_in_place == 0 or is_in_place(pages, last_in_place))
     invariant every later in last_in_place + 1..=index { not is_in_place(pages, later) }
     invariant every run in runs { run.last <= index and is_unbroken(pages, run) }
+
+    // A run's insertion is settled when the run starts, and extending the run leaves it alone.
     invariant every run in runs { names_earliest_insertion(pages, run) }
     invariant every done in 1..=index {
       if is_displaced(pages, done) {

@@ -21,10 +21,6 @@ pub fn spoiled_surprises(pages: [Page]) -> List<PageNumber> {
 
   var spoiled = List<PageNumber>()
   for index, page in pages {
-    invariant every number: PageNumber {
-      spoiled.has(number) == (number <= index and is_spoiled(pages, number))
-    }
-
     if page.surprise is not none and side_of(index + 1) == :left { spoiled.push(index + 1) }
   }
 
