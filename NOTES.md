@@ -26,4 +26,5 @@
 - Magazine page numbers may skip or repeat, since advertisements are dropped and each issue starts again.
 - No measurement has a default. A plan is refused if it lacks one, has no pages, or has margins that leave nothing to read.
 - A length is never rounded: one with a fourth decimal place, or beyond a kilometer, is refused.
+- Lines end with LF or CR LF. Another kind of line break inside a line or a comment, such as a lone CR or U+2028, is refused, since a page or a mark could hide behind it.
 - Only a plan's first mistake is reported, and such a plan gets no verdict.

@@ -182,10 +182,22 @@ fn Draft.finish(take self) -> Plan {
   Plan { paper: @paper(), multiple, pages: @pages }
 }
 
+// An editor may show any of these as the end of a line, but `lines` doesn't split there.
+fn is_stray_break(char: Char) -> Bool {
+  char is '\r' | '\u{b}' | '\u{c}' | '\u{85}' | '\u{2028}' | '\u{2029}'
+}
+
+// What follows a stray break would be taken as more of a title or a comment, and go unchecked.
+fn hides_a_line(line: Str) -> Bool { unicode.trim(line).chars.any(char => is_stray_break(char)) }
+
 pub fn read_plan(text: Str) -> Plan {
   var draft = Draft {}
   for index, line in text.lines() {
     number = index + 1
+    if hides_a_line(line) {
+      fail Mistake { line: number, message: "this line has a line break that isn't LF or CR LF" }
+    }
+
     words = unicode.words(line).list()
     first = words.first() else continue
     if first.starts_with("#") { continue }

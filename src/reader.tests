@@ -22,6 +22,20 @@ test "a byte-order mark, CR LF, tabs and ideographic spaces are accepted" {
   expect plan.pages == [Page { line: 2, source: :insert("目次") }]
 }
 
+const stray_breaks: List<Str> = ["\r", "\u{b}", "\u{c}", "\u{85}", "\u{2028}", "\u{2029}"]
+
+test "a mark can't hide behind a line break of another kind" {
+  before = each("insert B", "# A note", "box 50 50 9 9 Hi")
+  expect refusal("insert A\n{before}{each(stray_breaks)}surprise X\nmultiple 1\n{b6}")
+    == "line 2: this line has a line break that isn't LF or CR LF"
+}
+
+test "such a break is only space at either end of a line, where it hides nothing" {
+  space = each(stray_breaks)
+  plan = read_plan("{space}insert A{space}\r\n{space}\nmultiple 1\n{b6}")
+  expect plan.pages == [Page { line: 1, source: :insert("A") }]
+}
+
 test "a line that can't be understood is refused" {
   expect refusal("blank\npgae 3").starts_with("line 2: `pgae` isn't one of: ")
   expect refusal("blank 2") == "line 1: expected `blank`"
