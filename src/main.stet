@@ -35,6 +35,24 @@ fn stop(exit_code: u8, message: Str) -> u8 {
 }
 
 fn main() -> u8 {
+  // The codes are written out, so that a slip in a constant can't change a claim as well.
+  claim if not cli.read failed _ {
+    if examine never called {
+      result == 2
+    } else if io.with_stdout returned _ {
+      every examine(_) returned found {
+        result == if found.fault_count() == 0 { 0 } else { 1 }
+      }
+    } else {
+      result == 3
+    }
+  }
+
+  // A plan that's read is checked as it stands, and what's reported is what the check found.
+  claim (read_plan returned _) == (report.describe called)
+  claim before examine(checked) { last read_plan returned given and given == checked }
+  claim before report.describe(checked, found) { last examine(checked) returned found }
+
   options = cli.read<Options>("pageturn") catch e { return cli.report(e) }
   plan = read_plan(read_text(options)) catch e {
     return match e {

@@ -1,4 +1,5 @@
 // These tests run the real main on a simulated machine.
+import system { FakeDisk, FakeEnv, FakeLog, FakeStdin, FakeStdout }
 import server/scenarios { CommandResult, run_command, start_command, write_file }
 import ./model
 
@@ -217,6 +218,23 @@ test "a plan that can't be read gets no verdict" with scenarios {
     write_file("old.plan", shift_jis)
     expect run_command("old.plan") == refused("the plan isn't UTF-8 text")
   })
+}
+
+test "a command line that can't be read gets no verdict" with scenarios {
+  with_tool(() => {
+    expect run_command("--lay-out book.plan")
+      == refused("unknown option --lay-out. Did you mean --layout? (see --help)")
+  })
+}
+
+test "a lost report ends the tool with 3, whatever the verdict"
+    with Env = FakeEnv.new(),
+      Log = FakeLog.new(),
+      Stdout = FakeStdout { lost: true },
+      Fs, Disk, FileInfo, FileControl = FakeDisk.new(),
+      Stdin = FakeStdin.new("{b6}multiple {each(1, 2)}\nblank") {
+  expect main() == 3
+  expect Log.lines.size == 1 and Log.lines[0].starts_with("pageturn: the report is incomplete: ")
 }
 
 test "a reader that goes away ends the tool with 141" with scenarios {

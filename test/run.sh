@@ -31,5 +31,15 @@ expect_text out '1 fault in 1 page.'
 expect_exit 2 "$PROGRAM" missing
 expect_text err 'no such file or folder'
 
+expect_exit 2 "$PROGRAM" --lay-out sound.plan
+expect_text err 'unknown option --lay-out'
+
+# A report that's lost has its own code, whatever the verdict would have been.
+without_output() { "$@" >&-; }
+for plan in sound.plan short.plan; do
+  expect_exit 3 without_output "$PROGRAM" "$plan"
+  expect_text err 'the report is incomplete'
+done
+
 expect_exit 0 "$PROGRAM" --help
 expect_text out usage
