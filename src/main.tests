@@ -201,6 +201,21 @@ test "--layout shows the pages as they lie in the open book" with scenarios {
   })
 }
 
+test "--layout goes on to the last page, and names each page's own chapter" with scenarios {
+  with_tool(() => {
+    write_file("lighthouse.plan", lighthouse)
+    expect run_command("--layout lighthouse.plan").stdout.lines()[..7] == [
+      "                        Left     |     Right",
+      "                  Title page  1  |     (front cover)",
+      "The Keeper, magazine page 41  3  |  2  The Keeper, magazine page 40",
+      "The Storm, magazine page 112  5  |  4  Character sketch",
+      "The Storm, magazine page 114  7  |  6  The Storm, magazine page 113",
+      "                       blank  9  |  8  The Storm, magazine page 115",
+      "",
+    ]
+  })
+}
+
 test "a plan comes from a file or from standard input" with scenarios {
   with_tool(() => {
     expect run_command("book.plan") == passed(["No faults in 2 pages."])
@@ -251,5 +266,7 @@ test "the whole report matches a simple model" (steps: List<model.Step>, multipl
   with_tool(() => {
     outcome = run_command("", input: book.plan())
     expect (Int(outcome.exit_code), outcome.stdout) == book.outcome()
+    expect run_command("--layout", input: book.plan())
+      == CommandResult { ..outcome, stdout: book.layout() + outcome.stdout }
   })
 }

@@ -4,6 +4,7 @@
 // There are few names and coordinates, so that halves often meet and boxes often touch a limit.
 pub type Name = storm | duel
 pub type Coordinate = Int where -1 <= it <= 9
+pub type FirstPage = Int where 1 <= it <= 4
 pub type Multiple = Int where 1 <= it <= 8
 
 pub data Marks { is_surprise: Bool = false, boxes: List<(Coordinate, Coordinate)> = [] }
@@ -12,17 +13,18 @@ pub data Marks { is_surprise: Bool = false, boxes: List<(Coordinate, Coordinate)
 pub type Step =
   | take_page(Marks)
   | drop_page
+  | start_chapter(FirstPage)
   | take_half(Name, is_right: Bool)
   | take_spread(Name)
   | insert(Marks)
   | insert_blank
 
 // Boxes are 2 mm wide and 3 mm high. The trimmed page runs from 1 to 10 across and 1 to 11 down.
-const printer: List<Str> = ["size 9 10", "bleed 1", "safety 1", "gutter 3", "chapter One"]
+const printer: List<Str> = ["size 9 10", "bleed 1", "safety 1", "gutter 3", "chapter Part 1"]
 
 data Sheet { line: Int, title: Text, was_right: Bool?, half: (Name, Bool)?, marks: Marks }
 
-pub type Book { lines: List<Text>, multiple: Multiple, sheets: List<Sheet> = [] }
+pub type Book { lines: List<Text>, multiple: Multiple, chapter: Int = 1, sheets: List<Sheet> = [] }
 
 fn hand(is_right: Bool) -> Str {
   if is_right { "right" } else { "left" }
@@ -43,7 +45,12 @@ fn Book.add(edit self, line: Str, was_right: Bool?, half: (Name, Bool)?, marks: 
   // A plan that gives a half twice is refused, so a repeat becomes an ordinary page.
   new_half = if half is some(given) and @page_of(given) is none { half } else { none }
   @lines.push(line)
-  title = line.trim_prefix("insert ")
+  title: Text = if was_right is none {
+    line.trim_prefix("insert ")
+  } else {
+    "Part {@chapter}, magazine {line}"
+  }
+
   @sheets.push(Sheet { line: @lines.size, title, was_right, half: new_half, marks })
   for (x, y) in marks.boxes { @lines.push("box {x} {y} 2 3 Hey") }
   if marks.is_surprise { @lines.push("surprise Boo") }
@@ -62,6 +69,11 @@ pub fn gather(steps: [Step], multiple: Multiple) -> Book {
     match step {
       :take_page(marks) => book.take_page(edit magazine_page, none, marks)
       :drop_page => magazine_page += 1
+      :start_chapter(first_page) => {
+        book.chapter += 1
+        book.lines.push("chapter Part {book.chapter}")
+        magazine_page = first_page - 1
+      }
       :take_half(name, is_right) => book.take_page(edit magazine_page, (name, is_right))
       :take_spread(name) => for is_right in [true, false] {
         book.take_page(edit magazine_page, (name, is_right))
@@ -177,6 +189,31 @@ fn Book.runs(self) -> List<Text> {
   }
 
   entries
+}
+
+// Returns what --layout adds. Each opening is a left page, its number, the right number and page.
+pub fn Book.layout(self) -> Text {
+  var openings: List<[Text; 4]> = [
+    ["Left", "", "", "Right"],
+    ["(back cover)", "", "", "(front cover)"],
+  ]
+  for index, sheet in @sheets {
+    if @is_right(index + 1) {
+      openings.push(["(back cover)", "", "{index + 1}", sheet.title])
+    } else {
+      edit opening = openings[openings.size - 1]
+      opening[0] = sheet.title
+      opening[1] = "{index + 1}"
+    }
+  }
+
+  widths = [0, 1, 2].map(column => openings.map(opening => opening[column].size).max() else 0)
+  lines = openings.map(opening => {
+    left = "{opening[0].pad_start(widths[0])}  {opening[1].pad_start(widths[1])}"
+    "{left}  |  {opening[2].pad_end(widths[2])}  {opening[3]}\n"
+  })
+
+  if @sheets.is_empty() { "" } else { lines.join("") + "\n" }
 }
 
 // Returns the exit code and standard output that the program should give.

@@ -17,6 +17,12 @@ test "pages are read in order, with their lines" {
   ]
 }
 
+test "a page belongs to the latest chapter, even across insertions" {
+  pages = "chapter A\npage 1\nchapter Empty\nchapter B\npage 1\ninsert X\npage 2\nchapter A\npage 9"
+  expect read_plan("{pages}\nmultiple 1\n{b6}").pages.map(page => page.source.describe())
+    == ["A, magazine page 1", "B, magazine page 1", "X", "B, magazine page 2", "A, magazine page 9"]
+}
+
 test "a byte-order mark, CR LF, tabs and ideographic spaces are accepted" {
   plan = read_plan("\u{feff}multiple\t8\r\n\u{3000}insert\u{3000}目次\r\n{b6}")
   expect plan.pages == [Page { line: 2, source: :insert("目次") }]

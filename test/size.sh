@@ -17,3 +17,7 @@ code=0
 test "$code" = 1
 test "$(tail -n 1 out)" = '75,000 faults in 200,000 pages.'
 test "$(grep -c 'The earliest insertion' out)" = 25000
+
+# The table has a row for every opening, down to the last page.
+test "$(grep -c '  |  ' out)" = 100002
+grep -q '^ *(back cover)  *|  200000  blank$' out
