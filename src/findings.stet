@@ -2,7 +2,7 @@
 import ./binding { PageNumber }
 import ./displacement { Run, displaced_runs }
 import ./lettering { LostBox, is_lost, lost_lettering }
-import ./plan { Plan, Positive }
+import ./plan { Plan, Positive, has_each_half_once }
 import ./spreads { SplitSpread, is_split, split_spreads }
 import ./surprises { is_spoiled, spoiled_surprises }
 
@@ -37,6 +37,8 @@ spec fn is_fit_to_print(plan: Plan) -> Bool {
 }
 
 pub fn examine(plan: Plan) -> Findings {
+  proved require has_each_half_once(plan.pages)
+
   // A book passes if it keeps every rule, and only then.
   claim (result.fault_count() == 0) == is_fit_to_print(plan)
 

@@ -23,6 +23,13 @@ pub data Original { chapter: Text, number: Positive }
 // One side of the two-page picture that's named `spread`.
 pub data Half { spread: Text, side: Side }
 
+// So a spread's name stands for at most one page on each side.
+pub spec fn has_each_half_once(pages: [Page]) -> Bool {
+  every index, page in pages {
+    every earlier in 0..index { page.half is none or pages[earlier].half != page.half }
+  }
+}
+
 pub data LetteringBox { line: Int, area: Rectangle, words: Text }
 
 pub fn Source.describe(self) -> Text {

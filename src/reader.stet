@@ -2,7 +2,7 @@
 import unicode
 import ./binding { Side }
 import ./paper { Length, Margin, Millimeters, Paper, Position, Rectangle, max_length }
-import ./plan { Half, LetteringBox, Original, Page, Plan, Positive, Source }
+import ./plan { Half, LetteringBox, Original, Page, Plan, Positive, Source, has_each_half_once }
 
 // `line` is none if the mistake is something that the plan leaves out.
 pub data Mistake { line: Int?, message: Text }
@@ -98,6 +98,10 @@ type Draft {
   can_mark_last_page: Bool = false,
   lines_of_halves: Map<Half, Int> = Map(),
 }
+  claim has_each_half_once(@pages)
+  claim every page in @pages {
+    if page.half is some(half) { @lines_of_halves.has(half) }
+  }
 
 fn set_once<T>(edit setting: T?, take value: T, line: Line) {
   if setting is not none { fail line.mistake("`{line.keyword.name}` is given twice") }
@@ -191,6 +195,8 @@ fn is_stray_break(char: Char) -> Bool {
 fn hides_a_line(line: Str) -> Bool { unicode.trim(line).chars.any(char => is_stray_break(char)) }
 
 pub fn read_plan(text: Str) -> Plan {
+  claim if succeeds { has_each_half_once(result.pages) }
+
   var draft = Draft {}
   for index, line in text.lines() {
     number = index + 1

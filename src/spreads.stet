@@ -1,6 +1,6 @@
 // Finds the two-page pictures that a reader wouldn't see whole.
-import ./binding { PageNumber, facing_page, side_of, turns_to_reach }
-import ./plan { Page }
+import ./binding { PageNumber, Side, facing_page, side_of, turns_to_reach }
+import ./plan { Page, has_each_half_once }
 
 // The page numbers of a faulty spread's halves. A half that's not in the plan is none.
 pub data SplitSpread { name: Text, right: PageNumber? = none, left: PageNumber? = none }
@@ -50,12 +50,72 @@ fn stray_halves(pages: [Page]) -> List<Int> {
   strays
 }
 
-// The reader refuses a half that's given twice, so a name has at most one page for each side.
+spec fn holds_half(pages: [Page], number: Int, name: Str, side: Side) -> Bool {
+  1 <= number <= pages.size
+    and pages[number - 1].half is some(half)
+    and half.spread == name
+    and half.side == side
+}
+
+// `given` is the page that holds this half, which is split, or none if the book has no such page.
+spec fn locates_half(pages: [Page], name: Str, side: Side, given: PageNumber?) -> Bool {
+  if given is some(number) {
+    holds_half(pages, number, name, side) and is_split(pages, number)
+  } else {
+    every number in 1..=pages.size { not holds_half(pages, number, name, side) }
+  }
+}
+
+// Each split spread is listed once, with the pages of its halves, and nothing else is.
+pub spec fn lists_split_spreads(listed: [SplitSpread], pages: [Page]) -> Bool {
+  (every index, page in pages {
+    if page.half is some(half) and is_split(pages, index + 1) {
+      any spread in listed { spread.name == half.spread }
+    }
+  })
+    and (every spread in listed {
+      (spread.right is not none or spread.left is not none)
+        and locates_half(pages, spread.name, :right, spread.right)
+        and locates_half(pages, spread.name, :left, spread.left)
+    })
+    and every at, spread in listed {
+      every earlier in 0..at { listed[earlier].name != spread.name }
+    }
+}
+
 pub fn split_spreads(pages: [Page]) -> List<SplitSpread> {
+  proved require has_each_half_once(pages)
+  claim lists_split_spreads(result, pages)
   claim result.is_empty() == every number in 1..=pages.size { not is_split(pages, number) }
 
+  // Nobody is sent to mend a spread that a reader sees whole.
+  claim every spread in result {
+    every number in 1..pages.size {
+      not (holds_half(pages, number, spread.name, :right)
+        and show_one_spread(pages, number, number + 1))
+    }
+  }
+
   var by_name = Map<Text, SplitSpread>()
-  for number in stray_halves(pages) {
+  strays = stray_halves(pages)
+  for at, number in strays {
+    invariant every name, spread in by_name {
+      spread.name == name
+        and (spread.right is not none or spread.left is not none)
+        and (if spread.right is some(right) {
+          holds_half(pages, right, name, :right) and is_split(pages, right)
+        })
+        and (if spread.left is some(left) {
+          holds_half(pages, left, name, :left) and is_split(pages, left)
+        })
+    }
+
+    invariant every done in 0..at {
+      pages[strays[done] - 1].half is some(half)
+        and by_name.get(half.spread) is some(spread)
+        and (if half.side == :right { spread.right } else { spread.left }) is not none
+    }
+
     half = pages[number - 1].half else panic("a stray page holds half of a spread")
     edit spread = by_name.get_or_insert(half.spread, SplitSpread { name: half.spread })
     match half.side {
