@@ -27,9 +27,13 @@ pub type Edge = spine | outer | top | bottom
 // A rectangle reaches `depth` beyond the readable area at this edge.
 pub data Overrun { edge: Edge, depth: Millimeters }
 
+spec fn distance_from_spine(paper: Paper, side: Side, x: Millimeters) -> Millimeters {
+  if side == :right { x - paper.bleed } else { paper.bleed + paper.width - x }
+}
+
 // Whether a point of the artwork survives, going by where it lies in the open book.
 pub spec fn is_readable(paper: Paper, side: Side, x: Millimeters, y: Millimeters) -> Bool {
-  from_spine = if side == :right { x - paper.bleed } else { paper.bleed + paper.width - x }
+  from_spine = distance_from_spine(paper, side, x)
   from_top = y - paper.bleed
   paper.gutter <= from_spine <= paper.width - paper.safety
     and paper.safety <= from_top <= paper.height - paper.safety
@@ -38,6 +42,29 @@ pub spec fn is_readable(paper: Paper, side: Side, x: Millimeters, y: Millimeters
 pub spec fn is_wholly_readable(paper: Paper, side: Side, area: Rectangle) -> Bool {
   is_readable(paper, side, area.x, area.y)
     and is_readable(paper, side, area.x + area.width, area.y + area.height)
+}
+
+// How far `area` has to move away from this edge to clear it.
+spec fn move_to_clear(paper: Paper, side: Side, area: Rectangle, edge: Edge) -> Millimeters {
+  start = distance_from_spine(paper, side, area.x)
+  end = distance_from_spine(paper, side, area.x + area.width)
+  from_top = area.y - paper.bleed
+  match edge {
+    :spine => paper.gutter - min(start, end)
+    :outer => max(start, end) - (paper.width - paper.safety)
+    :top => paper.safety - from_top
+    :bottom => from_top + area.height - (paper.height - paper.safety)
+  }
+}
+
+// Each edge that `area` crosses is listed with its distance, and no other is.
+pub spec fn lists_overruns(listed: [Overrun], paper: Paper, side: Side, area: Rectangle) -> Bool {
+  (every edge: Edge {
+    (move_to_clear(paper, side, area, edge) > 0) == any overrun in listed { overrun.edge == edge }
+  })
+    and every overrun in listed {
+      overrun.depth == move_to_clear(paper, side, area, overrun.edge)
+    }
 }
 
 pub fn Paper.has_readable_area(self) -> Bool {
@@ -58,6 +85,7 @@ fn Paper.depth_past(self, edge: Edge, side: Side, area: Rectangle) -> Millimeter
 
 // Returns the edges at which some of `area` is lost, on a page that lies on this side of the book.
 pub fn Paper.overruns(self, side: Side, area: Rectangle) -> List<Overrun> {
+  claim lists_overruns(result, self, side, area)
   claim result.is_empty() == is_wholly_readable(self, side, area)
 
   // No point of an area that passes is lost.
