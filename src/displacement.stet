@@ -37,19 +37,25 @@ spec fn names_earliest_insertion(pages: [Page], run: Run) -> Bool {
     and every number in start..run.first { is_inserted(pages, number) }
 }
 
-pub fn displaced_runs(pages: [Page]) -> List<Run> {
-  claim every run in result {
-    is_unbroken(pages, run) and names_earliest_insertion(pages, run)
-  }
-
-  // Every displaced page is in a run, and no two runs overlap.
-  claim every number in 1..=pages.size {
+spec fn covers_displaced_pages(listed: [Run], pages: [Page]) -> Bool {
+  every number in 1..=pages.size {
     if is_displaced(pages, number) {
-      any run in result { run.first <= number <= run.last }
+      any run in listed { run.first <= number <= run.last }
     }
   }
+}
 
-  claim every at in 1..result.size { result[at - 1].last < result[at].first }
+// Every displaced page is in a run that names its insertion, and no two runs overlap.
+pub spec fn lists_displaced_runs(listed: [Run], pages: [Page]) -> Bool {
+  covers_displaced_pages(listed, pages)
+    and (every run in listed {
+      is_unbroken(pages, run) and names_earliest_insertion(pages, run)
+    })
+    and every at in 1..listed.size { listed[at - 1].last < listed[at].first }
+}
+
+pub fn displaced_runs(pages: [Page]) -> List<Run> {
+  claim lists_displaced_runs(result, pages)
 
   var runs = List<Run>()
   var last_in_place: Size = 0

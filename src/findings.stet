@@ -1,10 +1,10 @@
 // Applies every rule to a plan.
 import ./binding { PageNumber }
-import ./displacement { Run, displaced_runs }
-import ./lettering { LostBox, is_lost, lost_lettering }
+import ./displacement { Run, displaced_runs, lists_displaced_runs }
+import ./lettering { LostBox, is_lost, lists_lost_lettering, lost_lettering }
 import ./plan { Plan, Positive, has_each_half_once }
-import ./spreads { SplitSpread, is_split, split_spreads }
-import ./surprises { is_spoiled, spoiled_surprises }
+import ./spreads { SplitSpread, is_split, lists_split_spreads, split_spreads }
+import ./surprises { is_spoiled, lists_spoiled_surprises, spoiled_surprises }
 
 pub data Findings {
   split_spreads: List<SplitSpread>,
@@ -41,6 +41,21 @@ pub fn examine(plan: Plan) -> Findings {
 
   // A book passes if it keeps every rule, and only then.
   claim (result.fault_count() == 0) == is_fit_to_print(plan)
+
+  // Each list holds just what its rule finds in this plan.
+  claim lists_split_spreads(result.split_spreads, plan.pages)
+  claim lists_spoiled_surprises(result.spoiled_surprises, plan.pages)
+  claim lists_lost_lettering(result.lost_lettering, plan.paper, plan.pages)
+  claim lists_displaced_runs(result.displaced_runs, plan.pages)
+  claim 0 <= result.pages_short < plan.multiple
+  claim (plan.pages.size + result.pages_short) % plan.multiple == 0
+
+  // Each entry is one fault, except for the runs, and a wrong page count is one more.
+  claim result.fault_count()
+    == result.split_spreads.size
+      + result.spoiled_surprises.size
+      + result.lost_lettering.size
+      + if plan.pages.size % plan.multiple == 0 { 0 } else { 1 }
 
   Findings {
     split_spreads: split_spreads(plan.pages),

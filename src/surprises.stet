@@ -8,9 +8,15 @@ pub spec fn is_spoiled(pages: [Page], number: Int) -> Bool {
     and not is_first_after_turn(number)
 }
 
+// Each spoiled surprise is listed once, in reading order, and nothing else is.
+pub spec fn lists_spoiled_surprises(listed: [PageNumber], pages: [Page]) -> Bool {
+  (every number: PageNumber { listed.has(number) == is_spoiled(pages, number) })
+    and every at in 1..listed.size { listed[at - 1] < listed[at] }
+}
+
 // Returns the numbers of the pages whose surprise isn't hidden behind a turn.
 pub fn spoiled_surprises(pages: [Page]) -> List<PageNumber> {
-  claim every number: PageNumber { result.has(number) == is_spoiled(pages, number) }
+  claim lists_spoiled_surprises(result, pages)
 
   // A surprise that passes is out of sight from every page that leads up to it.
   claim every index, page in pages {
