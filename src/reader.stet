@@ -1,4 +1,6 @@
 // Reads the text of a plan. README.md describes the format.
+part meaning, proofs/reader
+
 import unicode
 import ./binding { Side }
 import ./paper { Length, Margin, Millimeters, Paper, Position, Rectangle, max_length }
@@ -138,6 +140,8 @@ fn Draft.add_half(edit self, line: Line) {
 }
 
 fn Draft.add(edit self, line: Line) {
+  claim if succeeds { adds_line(old @pages, @pages, line, old @chapter) }
+
   match line.keyword {
     :size => set_once(edit @page_size, line.page_size(), line)
     :bleed => set_once(edit @bleed, line.margin(), line)
@@ -197,14 +201,22 @@ fn hides_a_line(line: Str) -> Bool { unicode.trim(line).chars.any(char => is_str
 pub fn read_plan(text: Str) -> Plan {
   claim if succeeds { has_each_half_once(result.pages) }
 
+  spec written = text.lines().map(line => unicode.words(line))
+  claim if succeeds { has_written_pages(result.pages, written, written.size) }
+
   var draft = Draft {}
   for index, line in text.lines() {
+    invariant has_written_pages(draft.pages, written, index)
+    invariant if draft.chapter is some(title) {
+      gives_title(latest(written, index, :chapter), 0, title)
+    }
+
     number = index + 1
     if hides_a_line(line) {
       fail Mistake { line: number, message: "this line has a line break that isn't LF or CR LF" }
     }
 
-    words = unicode.words(line).list()
+    words = unicode.words(line)
     first = words.first() else continue
     if first.starts_with("#") { continue }
     keyword = Keyword.from_name(first) else {
@@ -212,7 +224,10 @@ pub fn read_plan(text: Str) -> Plan {
       fail Mistake { line: number, message: "`{first}` isn't one of: {known}" }
     }
 
-    draft.add(Line { number, keyword, words: words[1..] })
+    parsed = Line { number, keyword, words: words[1..] }
+    spec earlier = draft
+    draft.add(parsed)
+    proof one_more_line(earlier.pages, draft.pages, written, index, parsed, earlier.chapter)
   }
 
   draft.finish()

@@ -1,0 +1,82 @@
+// Why the pages that the reader builds, a line at a time, are those that are written.
+part of reader
+
+// `later` is `page` with one more mark, and has lost nothing.
+spec fn adds_mark(page: Page, later: Page, line: Line) -> Bool {
+  match line.keyword {
+    :spread => page.half is none
+      and later.half is some(half)
+      and gives_half(line.words, half)
+      and later == Page { ..page, half }
+    :surprise => page.surprise is none
+      and later.surprise is some(title)
+      and gives_title(line.words, 0, title)
+      and later == Page { ..page, surprise: title }
+    else => later.boxes.last() is some(box)
+      and box.line == line.number
+      and gives_box(line.words, box)
+      and later.boxes == page.boxes + [box]
+      and later == Page { ..page, boxes: later.boxes }
+  }
+}
+
+// What one line does to the pages, where `chapter` is the title that's in force.
+spec fn adds_line(pages: [Page], later: [Page], line: Line, chapter: Text?) -> Bool {
+  if starts_page(line.keyword) {
+    later.size == pages.size + 1
+      and (every at in 0..pages.size { later[at] == pages[at] })
+      and later[pages.size] == Page { line: line.number, source: later[pages.size].source }
+      and match later[pages.size].source {
+        :magazine(original) => line.keyword == :page
+          and gives_number(line.words, original.number)
+          and chapter == original.chapter
+        :insert(title) => line.keyword == :insert and gives_title(line.words, 0, title)
+        :blank => line.keyword == :blank and line.words.is_empty()
+      }
+  } else if is_mark(line.keyword) {
+    later.size == pages.size > 0
+      and (every at in 0..pages.size - 1 { later[at] == pages[at] })
+      and adds_mark(pages[pages.size - 1], later[pages.size - 1], line)
+  } else {
+    later == pages
+  }
+}
+
+proof fn no_marks_beyond_the_last_page(written: [List<Str>], count: Int, number: Int) {
+  require number > pages_in(written, count)
+  claim every mark: Keyword { marks_in(written, count, number, mark) == 0 }
+}
+
+proof fn earlier_line_is_kept(
+  pages: [Page],
+  later: [Page],
+  written: [List<Str>],
+  index: Int,
+  line: Line,
+  chapter: Text?,
+) {
+  require keeps_line(pages, written, index), adds_line(pages, later, line, chapter)
+  claim keeps_line(later, written, index)
+}
+
+proof fn one_more_line(
+  pages: [Page],
+  later: [Page],
+  written: [List<Str>],
+  index: Int,
+  line: Line,
+  chapter: Text?,
+) {
+  require 0 <= index < written.size, line.number == index + 1
+  require keyword_of(written[index]) == line.keyword, written[index][1..] == line.words
+  require if chapter is some(title) { gives_title(latest(written, index, :chapter), 0, title) }
+  require has_written_pages(pages, written, index), adds_line(pages, later, line, chapter)
+  claim has_written_pages(later, written, index + 1)
+
+  no_marks_beyond_the_last_page(written, index, pages.size + 1)
+  prove every done in 0..index { keeps_line(later, written, done) } by {
+    earlier_line_is_kept(pages, later, written, done, line, chapter)
+  }
+
+  prove keeps_line(later, written, index)
+}
