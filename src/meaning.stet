@@ -104,3 +104,35 @@ spec fn has_written_pages(pages: [Page], written: [List<Str>], count: Int) -> Bo
       }
     }
 }
+
+// How many of the first `count` lines start with this keyword.
+spec fn lines_with(written: [List<Str>], count: Int, keyword: Keyword) -> Int {
+  if not (0 < count <= written.size) { return 0 }
+  is_one = keyword_of(written[count - 1]) == keyword
+  lines_with(written, count - 1, keyword) + if is_one { 1 } else { 0 }
+}
+
+spec fn gives_size(values: [Str], width: Length, height: Length) -> Bool {
+  values.size == 2
+    and Millimeters.read(values[0]) == width
+    and Millimeters.read(values[1]) == height
+}
+
+spec fn gives_margin(values: [Str], margin: Margin) -> Bool {
+  values.size == 1 and Millimeters.read(values[0]) == margin
+}
+
+// Each of the printer's figures is on just one line, and `plan` has what that line says.
+spec fn has_written_figures(plan: Plan, written: [List<Str>]) -> Bool {
+  all = written.size
+  (every figure: Keyword {
+    if figure is :size | :bleed | :safety | :gutter | :multiple {
+      lines_with(written, all, figure) == 1
+    }
+  })
+    and gives_size(latest(written, all, :size), plan.paper.width, plan.paper.height)
+    and gives_margin(latest(written, all, :bleed), plan.paper.bleed)
+    and gives_margin(latest(written, all, :safety), plan.paper.safety)
+    and gives_margin(latest(written, all, :gutter), plan.paper.gutter)
+    and gives_number(latest(written, all, :multiple), plan.multiple)
+}

@@ -203,10 +203,16 @@ pub fn read_plan(text: Str) -> Plan {
 
   spec written = text.lines().map(line => unicode.words(line))
   claim if succeeds { has_written_pages(result.pages, written, written.size) }
+  claim if succeeds { has_written_figures(result, written) }
 
   var draft = Draft {}
   for index, line in text.lines() {
     invariant has_written_pages(draft.pages, written, index)
+    invariant tracks(draft, written, index, :size)
+    invariant tracks(draft, written, index, :bleed)
+    invariant tracks(draft, written, index, :safety)
+    invariant tracks(draft, written, index, :gutter)
+    invariant tracks(draft, written, index, :multiple)
     invariant if draft.chapter is some(title) {
       gives_title(latest(written, index, :chapter), 0, title)
     }

@@ -80,3 +80,31 @@ proof fn one_more_line(
 
   prove keeps_line(later, written, index)
 }
+
+// Whether the draft has a value for this keyword, and it's the one that `values` give.
+spec fn holds_figure(draft: Draft, figure: Keyword, values: [Str]) -> Bool {
+  match figure {
+    :size => draft.page_size is some((width, height)) and gives_size(values, width, height)
+    :bleed => draft.bleed is some(margin) and gives_margin(values, margin)
+    :safety => draft.safety is some(margin) and gives_margin(values, margin)
+    :gutter => draft.gutter is some(margin) and gives_margin(values, margin)
+    else => draft.multiple is some(number) and gives_number(values, number)
+  }
+}
+
+spec fn lacks_figure(draft: Draft, figure: Keyword) -> Bool {
+  match figure {
+    :size => draft.page_size is none
+    :bleed => draft.bleed is none
+    :safety => draft.safety is none
+    :gutter => draft.gutter is none
+    else => draft.multiple is none
+  }
+}
+
+// The draft has this figure as the first `count` lines give it, if they do.
+spec fn tracks(draft: Draft, written: [List<Str>], count: Int, figure: Keyword) -> Bool {
+  if lacks_figure(draft, figure) { return lines_with(written, count, figure) == 0 }
+  lines_with(written, count, figure) == 1
+    and holds_figure(draft, figure, latest(written, count, figure))
+}
