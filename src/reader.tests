@@ -1,3 +1,5 @@
+import sim
+
 const b6 = "size 128 182\nbleed 3\nsafety 2\ngutter 9.5"
 
 // Returns the line and the message with which a plan is refused.
@@ -112,4 +114,91 @@ test "each measurement is given exactly once" {
   expect refusal("{b6}\n{line}") == "line 5: `{keyword}` is given twice"
   expect refusal("multiple 1\nblank\n{b6.replace(line, "")}")
     .starts_with("the plan needs a line `{keyword} ")
+}
+
+test "measurements at their limits are accepted" {
+  expect refusal("multiple 1\ninsert A\nbox -1000000 1000000 0.001 1000000 Far\n{b6}") == "accepted"
+  expect refusal("multiple 1\nblank\nsize 0.001 0.001\nbleed 0\nsafety 0\ngutter 0") == "accepted"
+  expect refusal("multiple 1\nblank\nsize 12.001 4.001\nbleed 3\nsafety 2\ngutter 10") == "accepted"
+}
+
+// The claims say what an accepted plan holds, and a reader that refused everything would keep them.
+// So these tests write out generated plans, which have to be accepted.
+
+// Some titles look like other parts of the format.
+table Title | words: Str {
+  plain     | "The wave"
+  keyword   | "page 3"
+  comment   | "# left"
+  kanji     | "第一話"
+}
+
+data Sheet {
+  title: Title,
+  magazine_page: Positive?,
+  half: Side?,
+  is_surprise: Bool,
+  areas: List<Rectangle>,
+}
+
+type Step = sheet(Sheet) | blank | aside
+
+// Returns the lines of a plan, and the pages that they stand for.
+fn write_plan(steps: [Step]) -> (List<Text>, List<Page>) {
+  var lines: List<Text> = ["multiple 8", "blank"]
+  var pages: List<Page> = [Page { line: 2, source: :blank }]
+  for step in steps {
+    match step {
+      :sheet(sheet) => pages.push(write_sheet(edit lines, sheet))
+      :blank => {
+        lines.push("blank")
+        pages.push(Page { line: lines.size, source: :blank })
+      }
+      :aside => lines.append(["", " \t#insert Cut"])
+    }
+  }
+
+  (lines + b6.lines().map(line => Text(line)), pages)
+}
+
+fn write_sheet(edit lines: List<Text>, sheet: Sheet) -> Page {
+  title = sheet.title.words
+  var source = Source.insert(title)
+  if sheet.magazine_page is some(number) {
+    lines.append(["chapter {title}", "page {number}"])
+    source = :magazine(Original { chapter: title, number })
+  } else {
+    lines.push("insert {title}")
+  }
+
+  var page = Page { line: lines.size, source }
+  if sheet.half is some(side) {
+    lines.push("  spread {side.name} {title} {page.line}")
+    page.half = Half { spread: "{title} {page.line}", side }
+  }
+
+  if sheet.is_surprise {
+    lines.append(["# A comment doesn't end a page.", "  surprise {title}"])
+    page.surprise = title
+  }
+
+  for area in sheet.areas {
+    lines.push("  box {area.x} {area.y} {area.width} {area.height} {title}")
+    page.boxes.push(LetteringBox { line: lines.size, area, words: title })
+  }
+
+  page
+}
+
+test "a well-formed plan is accepted, and reads back as it was written" (steps: List<Step>) {
+  (lines, pages) = write_plan(steps)
+  expect read_plan(lines.join("\n")).pages == pages
+}
+
+test "a bad line is refused wherever it is, and before any later one" (steps: List<Step>) {
+  (lines, _) = write_plan(steps)
+  at = Sim.below(lines.size + 1)
+  bad_line = sim.one_of(["Page 3", "page three", "spread X", "box 1 2 3 Hi", "surprise"])
+  text = "{(lines[..at] + [Text(bad_line)] + lines[at..]).join("\n")}\npgae 4"
+  expect refusal(text).starts_with("line {at + 1}: ")
 }

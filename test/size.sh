@@ -17,6 +17,9 @@ code=0
 test "$code" = 1
 test "$(tail -n 1 out)" = '75,000 faults in 200,000 pages.'
 test "$(grep -c 'The earliest insertion' out)" = 25000
+test "$(grep -c 'a page turn comes between its halves' out)" = 25000
+test "$(grep -c '"Twist" is on page' out)" = 25000
+test "$(grep -c '"Hey" on page' out)" = 25000
 
 # The table has a row for every opening, down to the last page.
 test "$(grep -c '  |  ' out)" = 100002
