@@ -47,18 +47,6 @@ proof fn no_marks_beyond_the_last_page(written: [List<Str>], count: Int, number:
   claim every mark: Keyword { marks_in(written, count, number, mark) == 0 }
 }
 
-proof fn earlier_line_is_kept(
-  pages: [Page],
-  later: [Page],
-  written: [List<Str>],
-  index: Int,
-  line: Line,
-  chapter: Text?,
-) {
-  require keeps_line(pages, written, index), adds_line(pages, later, line, chapter)
-  claim keeps_line(later, written, index)
-}
-
 proof fn one_more_line(
   pages: [Page],
   later: [Page],
@@ -74,11 +62,7 @@ proof fn one_more_line(
   claim has_written_pages(later, written, index + 1)
 
   no_marks_beyond_the_last_page(written, index, pages.size + 1)
-  prove every done in 0..index { keeps_line(later, written, done) } by {
-    earlier_line_is_kept(pages, later, written, done, line, chapter)
-  }
-
-  prove keeps_line(later, written, index)
+  prove every done in 0..index { keeps_line(later, written, done) }
 }
 
 // Whether the draft has a value for this keyword, and it's the one that `values` give.
