@@ -15,7 +15,7 @@
 4. A book passes only if its pages, blanks included, come to an exact multiple of the printer's figure.
 5. Every displaced page is in one reported run, and the insertion that's named is the earliest behind that run.
 6. Nothing that's sound is reported as a fault.
-7. A plan with a line that can't be understood is refused, and never passed with that line skipped.
+7. A plan with a line that can't be understood is refused, and never passed with that line skipped. Each page and mark of an accepted plan reaches the check, on the page that it was written under.
 
 ## Other rules that a user would notice
 - Lettering that exactly touches a limit passes. A box that lies off the artwork is a fault, not a mistake in the plan.
