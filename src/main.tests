@@ -121,6 +121,35 @@ test "a spread fails if it's split, reversed or incomplete" with scenarios {
   })
 }
 
+// Unicode defines each pair as the same text, and an editor shows no difference.
+const same_names: List<(Str, Str)> = [
+  ("\u{30ac}", "\u{30ab}\u{3099}"),        // ガ
+  ("\u{d30c}", "\u{1111}\u{1161}"),        // 파
+  ("La mar\u{e9}e", "La mare\u{301}e"),    // é
+  ("e\u{323}\u{302}", "e\u{302}\u{323}"),  // ệ
+]
+
+test "a spread's name is the same however its accents are encoded" with scenarios {
+  (name, respelled) = each(same_names)
+  pages = "blank\ninsert R\nspread right {name}\ninsert L"
+  with_tool(() => {
+    expect check_plan([pages, "spread left {respelled}"]) == passed(["No faults in 3 pages."])
+    expect check_plan([pages, "spread right {respelled}"]).stderr
+      .ends_with("is already on line 3\n")
+  })
+}
+
+test "an accent or a capital makes another name" with scenarios {
+  (name, other) = each(("カ", "ガ"), ("Wave", "wave"))
+  with_tool(() => {
+    expect check_plan([
+      "blank",
+      "insert R\nspread right {name}",
+      "insert L\nspread left {other}",
+    ]).stdout.ends_with("2 faults in 3 pages.\n")
+  })
+}
+
 test "a surprise passes only on the first page after a turn" with scenarios {
   reveal_page = "insert Unmasked\nsurprise It was Aki"
   with_tool(() => {
