@@ -21,6 +21,7 @@
 - Lettering that exactly touches a limit passes. A box that lies off the artwork is a fault, not a mistake in the plan.
 - A box is one fault however many edges it crosses, and so is a spread.
 - A spread with a missing half is a fault. A plan that gives the same half twice is refused.
+- A spread's name is compared and shown in Unicode's composed form (NFC), so ガ or é is the same as one character or as two. Any run of spaces in it counts as one.
 - A page has at most one half of a spread and one surprise. A blank can have no marks.
 - Insertions inside a run don't end it, as long as the magazine pages after them are still displaced.
 - Magazine page numbers may skip or repeat, since advertisements are dropped and each issue starts again.

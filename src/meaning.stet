@@ -52,7 +52,9 @@ spec fn gives_source(keyword: Keyword, values: [Str], chapter: [Str], source: So
 }
 
 spec fn gives_half(values: [Str], half: Half) -> Bool {
-  gives_title(values, 1, half.spread) and values[0] == half.side.name
+  values.size > 1
+    and values[0] == half.side.name
+    and unicode.nfc_spec(values[1..].join(" ")) == half.spread
 }
 
 spec fn gives_box(values: [Str], box: LetteringBox) -> Bool {

@@ -82,10 +82,11 @@ fn Line.box(self) -> LetteringBox {
   LetteringBox { line: @number, area, words: @words[4..].join(" ") }
 }
 
+// Halves are paired by name, and a letter such as ガ or é can be one character or two.
 fn Line.half(self) -> Half {
   [word, _, ..] = @words else fail @malformed()
   side = Side.from_name(word) else fail @malformed()
-  Half { spread: @words[1..].join(" "), side }
+  Half { spread: unicode.nfc(@words[1..].join(" ")), side }
 }
 
 // The plan as far as it has been read.
