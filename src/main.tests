@@ -216,6 +216,21 @@ test "control characters in a plan don't reach the terminal" with scenarios {
   })
 }
 
+test "an invisible character is spelled out where it's the cause of a complaint" with scenarios {
+  with_tool(() => {
+    // Joining two files leaves the second one's byte-order mark in the middle.
+    expect check_plan(["blank", "\u{feff}chapter Two"]).stderr
+      .starts_with("pageturn: line 2: `<U+FEFF>chapter` isn't one of: ")
+    expect check_plan(["blank", right_half, "{left_half}\u{200b}"]) == faulted([
+      "Split spreads",
+      `  "Storm": the left half is missing. The right is on page 2 (line 2).`,
+      `  "Storm<U+200B>": the right half is missing. The left is on page 3 (line 4).`,
+      "",
+      "2 faults in 3 pages.",
+    ])
+  })
+}
+
 test "--layout shows the pages as they lie in the open book" with scenarios {
   plan = "{b6}multiple 4\ninsert Title\nchapter One\npage 40\npage 41\nblank"
   with_tool(() => {
