@@ -1,4 +1,5 @@
 // These tests run the real main on a simulated machine.
+import sim
 import system { FakeDisk, FakeEnv, FakeLog, FakeStdin, FakeStdout }
 import server/scenarios { CommandResult, run_command, start_command, write_file }
 import ./model
@@ -228,6 +229,26 @@ test "an invisible character is spelled out where it's the cause of a complaint"
       "",
       "2 faults in 3 pages.",
     ])
+  })
+}
+
+table Invisible      | text: Str   | spelling: Str {
+  soft_hyphen        | "\u{ad}"    | "<U+00AD>"
+  zero_width_space   | "\u{200b}"  | "<U+200B>"
+  direction_mark     | "\u{200f}"  | "<U+200F>"
+  hangul_filler      | "\u{3164}"  | "<U+3164>"
+  byte_order_mark    | "\u{feff}"  | "<U+FEFF>"
+  variation_selector | "\u{e0100}" | "<U+E0100>"
+}
+
+test "wherever an invisible character falls, it's harmless or it's shown" (invisible: Invisible)
+    with scenarios {
+  sound = lighthouse.utf8_lossy().replace("insert Character sketch", "")
+  at = Sim.below(sound.size + 1)
+  with_tool(() => {
+    outcome = run_command("", input: "{sound[..at]}{invisible.text}{sound[at..]}")
+    expect outcome == passed(["No faults in 8 pages."])
+      or (outcome.stdout + outcome.stderr).contains(invisible.spelling)
   })
 }
 
