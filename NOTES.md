@@ -28,4 +28,5 @@
 - No measurement has a default. A plan is refused if it lacks one, has no pages, or has margins that leave nothing to read.
 - A length is never rounded: one with a fourth decimal place, or beyond a kilometer, is refused.
 - Lines end with LF or CR LF. Another kind of line break inside a line or a comment, such as a lone CR or U+2028, is refused, since a page or a mark could hide behind it.
+- An invisible character is written as its code, such as `<U+200B>`, in a refusal and in the name of a spread that lacks a half. A byte-order mark is ignored only at the very start of a plan.
 - Only a plan's first mistake is reported, and such a plan gets no verdict.

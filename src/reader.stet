@@ -3,6 +3,7 @@ part meaning, proofs/reader
 
 import unicode
 import ./binding { Side }
+import ./invisible
 import ./paper { Length, Margin, Millimeters, Paper, Position, Rectangle, max_length }
 import ./plan { Half, LetteringBox, Original, Page, Plan, Positive, Source, has_each_half_once }
 
@@ -10,7 +11,8 @@ import ./plan { Half, LetteringBox, Original, Page, Plan, Positive, Source, has_
 pub data Mistake { line: Int?, message: Text }
 
 pub fn Mistake.describe(self) -> Text {
-  if @line is some(line) { "line {line}: {@message}" } else { @message }
+  message = invisible.spell_out(@message)
+  if @line is some(line) { "line {line}: {message}" } else { message }
 }
 
 // Every line starts with one of these words.
@@ -34,7 +36,12 @@ type Line { number: Int, keyword: Keyword, words: [Str] }
 
 fn Line.mistake(self, message: Str) -> Mistake { Mistake { line: @number, message } }
 
-fn Line.malformed(self) -> Mistake { @mistake("expected `{@keyword.form}`") }
+// The line is quoted only if the editor can't see all that's on it.
+fn Line.malformed(self) -> Mistake {
+  given = "{@keyword.name} {@words.join(" ")}"
+  found = if invisible.spell_out(given) == given { "" } else { ", but found `{given}`" }
+  @mistake("expected `{@keyword.form}`{found}")
+}
 
 fn Line.title(self) -> Text {
   if @words.is_empty() { fail @malformed() }

@@ -77,6 +77,12 @@ test "a half has a side and a name, and is on just one page" {
     == "line 4: the left half of `X` is already on line 2"
 }
 
+test "a line that only looks well formed is quoted" {
+  expect refusal("blank \u{200b}") == "line 1: expected `blank`, but found `blank <U+200B>`"
+  expect refusal("insert A\nspread left\u{3164} X")
+    == "line 2: expected `spread right|left NAME`, but found `spread left<U+3164> X`"
+}
+
 test "a surprise has a title, and a page has at most one" {
   expect refusal("insert A\nsurprise") == "line 2: expected `surprise TITLE`"
   expect refusal("insert A\nsurprise X\nsurprise Y") == "line 3: `surprise` is given twice"

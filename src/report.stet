@@ -3,6 +3,7 @@ import printf
 import ./binding { PageNumber, side_of }
 import ./displacement { Run }
 import ./findings { Findings }
+import ./invisible
 import ./lettering { LostBox }
 import ./paper { Edge, Overrun }
 import ./plan { Page, Plan }
@@ -41,7 +42,10 @@ fn spread_entry(plan: Plan, spread: SplitSpread) -> Text {
     (none, none) => panic("a split spread has at least one half")
   }
 
-  "\"{spread.name}\": {problem}."
+  // A missing half may be in the plan, under a name that only looks the same.
+  lacks_half = spread.right is none or spread.left is none
+  name = if lacks_half { invisible.spell_out(spread.name) } else { spread.name }
+  "\"{name}\": {problem}."
 }
 
 fn surprise_entry(plan: Plan, number: PageNumber) -> Text {
