@@ -25,6 +25,11 @@ test "a page belongs to the latest chapter, even across insertions" {
     == ["A, magazine page 1", "B, magazine page 1", "X", "B, magazine page 2", "A, magazine page 9"]
 }
 
+test "a chapter's title isn't copied for each of its pages" {
+  text = "{b6}\nmultiple 1\nchapter {"x".repeat(100_000)}\n{"page 1\n".repeat(200)}"
+  expect sim.bytes_allocated(() => { _ = read_plan(text) }) < 20 * text.size
+}
+
 test "a byte-order mark, CR LF, tabs and ideographic spaces are accepted" {
   plan = read_plan("\u{feff}multiple\t8\r\n\u{3000}insert\u{3000}目次\r\n{b6}")
   expect plan.pages == [Page { line: 2, source: :insert("目次") }]
