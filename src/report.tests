@@ -1,0 +1,22 @@
+import sim
+import ./findings { examine }
+import ./reader { read_plan }
+
+// Each capital letter is a place where a plan can have any text. Every kind of finding is here.
+const opening = "size 128 182\nbleed 3\nsafety 2\ngutter 10\nmultiple 16\n# A\n"
+  + "insert B\nsurprise C\nchapter D\npage 1\nspread left E\nbox 0 0 9 9 F\n"
+
+fn bytes_to_report_on(text: Str) -> Int {
+  sim.bytes_allocated(() => {
+    plan = read_plan(text)
+    _ = describe(plan, examine(plan))
+  })
+}
+
+test "a long text costs memory a few times over, and not once for each later line" {
+  long_text = "x".repeat(10_000)
+  later_lines = each("page 1\n", "blank\n", "blank\npage 1\nblank\npage 2\n", "box 0 0 9 9 hi\n")
+  short = opening + later_lines.repeat(300)
+  long = short.replace(each("A", "B", "C", "D", "E", "F"), long_text)
+  expect bytes_to_report_on(long) - bytes_to_report_on(short) < 100 * long_text.size
+}
