@@ -4,7 +4,10 @@ import ./plan { Original, Positive }
 fn book(numbers: [Int]) -> List<Page> {
   numbers.map(number => {
     in_magazine = Positive.of(number) else return Page { line: 1, source: :blank }
-    Page { line: 1, source: :magazine(Original { chapter: "One", number: in_magazine }) }
+    Page {
+      line: 1,
+      source: :magazine(Original { chapter: Frozen.of(Text("One")), number: in_magazine }),
+    }
   })
 }
 

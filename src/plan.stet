@@ -17,8 +17,8 @@ pub data Page {
 
 pub type Source = magazine(Original) | insert(title: Text) | blank
 
-// Where a page was first printed.
-pub data Original { chapter: Text, number: Positive }
+// Where a page was first printed. A chapter's pages share one copy of its title.
+pub data Original { chapter: Frozen<Text>, number: Positive }
 
 // One side of the two-page picture that's named `spread`.
 pub data Half { spread: Text, side: Side }

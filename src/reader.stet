@@ -103,7 +103,7 @@ type Draft {
   safety: Margin? = none,
   gutter: Margin? = none,
   multiple: Positive? = none,
-  chapter: Text? = none,
+  chapter: Frozen<Text>? = none,
   pages: List<Page> = [],
   can_mark_last_page: Bool = false,
   lines_of_halves: Map<Half, Int> = Map(),
@@ -157,7 +157,7 @@ fn Draft.add(edit self, line: Line) {
     :gutter => set_once(edit @gutter, line.margin(), line)
     :multiple => set_once(edit @multiple, line.whole_number(), line)
     :chapter => {
-      @chapter = line.title()
+      @chapter = Frozen.of(line.title())
       @can_mark_last_page = false
     }
     :page => {

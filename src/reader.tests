@@ -14,7 +14,10 @@ test "pages are read in order, with their lines" {
   expect plan.multiple == 8
   expect plan.pages == [
     Page { line: 4, source: :insert("Title page") },
-    Page { line: 6, source: :magazine(Original { chapter: "Issue #3", number: 41 }) },
+    Page {
+      line: 6,
+      source: :magazine(Original { chapter: Frozen.of(Text("Issue #3")), number: 41 }),
+    },
     Page { line: 7, source: :blank },
   ]
 }
@@ -177,7 +180,7 @@ fn write_sheet(edit lines: List<Text>, sheet: Sheet) -> Page {
   var source = Source.insert(title)
   if sheet.magazine_page is some(number) {
     lines.append(["chapter {title}", "page {number}"])
-    source = :magazine(Original { chapter: title, number })
+    source = :magazine(Original { chapter: Frozen.of(Text(title)), number })
   } else {
     lines.push("insert {title}")
   }

@@ -21,7 +21,7 @@ spec fn adds_mark(page: Page, later: Page, line: Line) -> Bool {
 }
 
 // What one line does to the pages, where `chapter` is the title that's in force.
-spec fn adds_line(pages: [Page], later: [Page], line: Line, chapter: Text?) -> Bool {
+spec fn adds_line(pages: [Page], later: [Page], line: Line, chapter: Frozen<Text>?) -> Bool {
   if starts_page(line.keyword) {
     later.size == pages.size + 1
       and (every at in 0..pages.size { later[at] == pages[at] })
@@ -53,7 +53,7 @@ proof fn one_more_line(
   written: [List<Str>],
   index: Int,
   line: Line,
-  chapter: Text?,
+  chapter: Frozen<Text>?,
 ) {
   require 0 <= index < written.size, line.number == index + 1
   require keyword_of(written[index]) == line.keyword, written[index][1..] == line.words
