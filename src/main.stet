@@ -48,9 +48,15 @@ fn main() -> u8 {
     }
   }
 
+  // Only a failed read or the reader turns a plan away, and the reader gets all of its text.
+  claim (cli.read returned _) == (read_text called)
+  claim (read_text returned _) == (read_plan called)
+  claim before read_plan(text) { last read_text returned given and given == text }
+
   // A plan that's read is checked as it stands, and what's reported is what the check found.
   claim (read_plan returned _) == (report.describe called)
   claim before examine(checked) { last read_plan returned given and given == checked }
+  claim before layout.draw(pages) { last read_plan returned given and given.pages == pages }
   claim before report.describe(checked, found) { last examine(checked) returned found }
 
   options = cli.read<Options>("pageturn") catch e { return cli.report(e) }

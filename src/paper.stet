@@ -57,13 +57,16 @@ spec fn move_to_clear(paper: Paper, side: Side, area: Rectangle, edge: Edge) -> 
   }
 }
 
-// Each edge that `area` crosses is listed with its distance, and no other is.
+// Each edge that `area` crosses is listed once with its distance, and no other is.
 pub spec fn lists_overruns(listed: [Overrun], paper: Paper, side: Side, area: Rectangle) -> Bool {
   (every edge: Edge {
     (move_to_clear(paper, side, area, edge) > 0) == any overrun in listed { overrun.edge == edge }
   })
-    and every overrun in listed {
+    and (every overrun in listed {
       overrun.depth == move_to_clear(paper, side, area, overrun.edge)
+    })
+    and every at, overrun in listed {
+      every earlier in 0..at { listed[earlier].edge != overrun.edge }
     }
 }
 
