@@ -317,6 +317,35 @@ test "a lost report ends the tool with 3, whatever the verdict"
   expect Log.lines.size == 1 and Log.lines[0].starts_with("pageturn: the report is incomplete: ")
 }
 
+// Gives its bytes one at a time, and then fails where the input would end.
+shared type BrokenStdin { unread: List<u8> }
+
+BrokenStdin is Stdin {
+  fn read(edit self, _max_bytes: Int) -> Stdin.read {
+    if @unread.is_empty() { :failed(:other) } else { :ok([@unread.remove(0)]) }
+  }
+
+  fn read_into(edit self, edit into: [u8]) -> Stdin.read_into {
+    if @unread.is_empty() { return :failed(:other) }
+    into[0] = @unread.remove(0)
+    :ok(1)
+  }
+
+  fn open_file(self) -> Stdin.open_file { :stream }
+  fn stat_file(self) -> Stdin.stat_file { :stream }
+}
+
+test "a read that fails partway gets no verdict, though the plan was sound so far"
+    with Env = FakeEnv.new(),
+      Log = FakeLog.new(),
+      Stdout = FakeStdout {},
+      Fs, Disk, FileInfo, FileControl = FakeDisk.new(),
+      Stdin = BrokenStdin { unread: concat([b6, "multiple 1\nblank\n"]) } {
+  expect main() == 2
+  expect Stdin.unread.is_empty()
+  expect Log.lines == [`pageturn: "standard input": the system reported an error`]
+}
+
 test "a reader that goes away ends the tool with 141" with scenarios {
   with_tool(() => {
     process = start_command("book.plan")

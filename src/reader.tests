@@ -46,6 +46,11 @@ test "a mark can't hide behind a line break of another kind" {
     == "line 2: this line has a line break that isn't LF or CR LF"
 }
 
+test "a stray break is found however far along its line it is" (length: u16) {
+  expect refusal("insert A\n#{"x".repeat(length)}{sim.one_of(stray_breaks)}surprise X")
+    == "line 2: this line has a line break that isn't LF or CR LF"
+}
+
 test "such a break is only space at either end of a line, where it hides nothing" {
   space = each(stray_breaks)
   plan = read_plan("{space}insert A{space}\r\n{space}\nmultiple 1\n{b6}")
@@ -207,6 +212,18 @@ fn write_sheet(edit lines: List<Text>, sheet: Sheet) -> Page {
 test "a well-formed plan is accepted, and reads back as it was written" (steps: List<Step>) {
   (lines, pages) = write_plan(steps)
   expect read_plan(lines.join("\n")).pages == pages
+}
+
+test "a printer's figures are accepted whenever they leave something to read" (paper: Paper) {
+  text = "multiple 1\nblank\nsize {paper.width} {paper.height}\n"
+    + "bleed {paper.bleed}\nsafety {paper.safety}\ngutter {paper.gutter}"
+  across = paper.width - paper.gutter - paper.safety
+  down = paper.height - paper.safety - paper.safety
+  if across > 0 and down > 0 {
+    expect read_plan(text).paper == paper
+  } else {
+    expect refusal(text) == "`gutter` and `safety` leave none of the page to read"
+  }
 }
 
 test "a bad line is refused wherever it is, and before any later one" (steps: List<Step>) {
