@@ -4,7 +4,12 @@
 - **Does opening the cover count as a turn?** Taken as no, so a surprise on page 1 is a fault.
 - **May a surprise stand on the left half of a spread, or opposite a blank?** Taken as no: the spec says "only" the first page after a turn. To make a whole spread the surprise, mark its right half.
 - **What is a displaced page?** Taken as a magazine page that has changed sides. A shift by an even number of pages changes nothing that a reader sees. Displacement alone isn't a fault.
-- **Which insertion is behind a run?** Taken as the earliest one since the last magazine page that kept its side. A run can also start with none, as when an advertisement is dropped, and then no insertion is blamed.
+- **Which insertion is behind a run?** Taken as the first of the insertions that stand directly before it, since taking that one out mends the run and moves no earlier magazine page. A run can also start with none, as when an advertisement is dropped, and then no insertion is blamed. Three cases could be read another way:
+  - `page 41`, `blank`, `blank`, `page 43` blames the first blank, though 43 would be displaced with neither. The alternative is to blame the dropped page.
+  - `insert Title`, `page 40`, `page 41`, `page 113` blames none, though 113 would keep its side without the title. The alternative is to blame the title, which 40 and 41 need.
+  - `page 2`, `insert Sketch`, `page 2`, `page 3` is one run that blames none, though the last two pages would keep their sides without the sketch. The alternative is to start a second run there.
+- **Are `Wave` and `wave` one spread?** Taken as no. Names that differ in a capital, a full-width letter or an invisible character are two spreads, and each is reported as lacking a half. The alternative is to ignore those differences.
+- **Does `safety` apply at the spine?** Taken as no, even if `gutter` is the smaller figure. The alternative is to use the larger one there.
 - **Does the spine swallow the same width on every page?** Taken as yes: the printer gives one figure for the book.
 - **Are pages scaled down from the magazine's size?** Taken as done already: lettering is measured at the book's size.
 
@@ -26,7 +31,7 @@
 - Insertions inside a run don't end it, as long as the magazine pages after them are still displaced.
 - Magazine page numbers may skip or repeat, since advertisements are dropped and each issue starts again.
 - No measurement has a default. A plan is refused if it lacks one, has no pages, or has margins that leave nothing to read.
-- A length is never rounded: one with a fourth decimal place, or beyond a kilometer, is refused.
+- A length is never rounded: one that needs a fourth decimal place, or is beyond a kilometer, is refused.
 - Lines end with LF or CR LF. Another kind of line break inside a line or a comment, such as a lone CR or U+2028, is refused, since a page or a mark could hide behind it.
 - An invisible character is written as its code, such as `<U+200B>`, in a refusal and in the name of a spread that lacks a half. A byte-order mark is ignored only at the very start of a plan.
 - Only a plan's first mistake is reported, and such a plan gets no verdict.
