@@ -209,6 +209,17 @@ test "displaced pages are explained, but aren't faults" with scenarios {
   })
 }
 
+test "`blank keep` is checked and shown as a blank" with scenarios {
+  with_tool(() => {
+    expect check_plan(["blank keep", "chapter One", "page 5"], multiple: 2) == passed([
+      "Displaced pages",
+      "  Page 2 has changed sides. The earliest insertion behind this is page 1 (line 1): blank.",
+      "",
+      "No faults in 2 pages.",
+    ])
+  })
+}
+
 test "control characters in a plan don't reach the terminal" with scenarios {
   with_tool(() => {
     report = run_command("--layout", input: "{b6}multiple 1\ninsert \u{1b}c\nspread left \u{1b}c")

@@ -48,6 +48,7 @@ spec fn gives_source(keyword: Keyword, values: [Str], chapter: [Str], source: So
       and gives_title(chapter, 0, original.chapter)
     :insert(title) => keyword == :insert and gives_title(values, 0, title)
     :blank => keyword == :blank and values.is_empty()
+    :kept_blank => keyword == :blank and values.size == 1 and values[0] == "keep"
   }
 }
 

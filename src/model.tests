@@ -18,6 +18,7 @@ pub type Step =
   | take_spread(Name)
   | insert(Marks)
   | insert_blank
+  | keep_blank
 
 // Boxes are 2 mm wide and 3 mm high. The trimmed page runs from 1 to 10 across and 1 to 11 down.
 const printer: List<Str> = ["size 9 10", "bleed 1", "safety 1", "gutter 3", "chapter Part 1"]
@@ -46,7 +47,7 @@ fn Book.add(edit self, line: Str, was_right: Bool?, half: (Name, Bool)?, marks: 
   new_half = if half is some(given) and @page_of(given) is none { half } else { none }
   @lines.push(line)
   title: Text = if was_right is none {
-    line.trim_prefix("insert ")
+    line.trim_prefix("insert ").trim_suffix(" keep")
   } else {
     "Part {@chapter}, magazine {line}"
   }
@@ -80,6 +81,7 @@ pub fn gather(steps: [Step], multiple: Multiple) -> Book {
       }
       :insert(marks) => book.add("insert Extra", none, none, marks)
       :insert_blank => book.add("blank", none, none, Marks {})
+      :keep_blank => book.add("blank keep", none, none, Marks {})
     }
   }
 

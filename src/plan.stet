@@ -15,7 +15,8 @@ pub data Page {
   boxes: List<LetteringBox> = [],
 }
 
-pub type Source = magazine(Original) | insert(title: Text) | blank
+// A `kept_blank` differs from a `blank` only in that a repair may not take it out.
+pub type Source = magazine(Original) | insert(title: Text) | blank | kept_blank
 
 // Where a page was first printed. A chapter's pages share one copy of its title.
 pub data Original { chapter: Frozen<Text>, number: Positive }
@@ -36,6 +37,6 @@ pub fn Source.describe(self) -> Text {
   match self {
     :magazine(original) => "{original.chapter}, magazine page {original.number}"
     :insert(title) => title
-    :blank => "blank"
+    :blank | :kept_blank => "blank"
   }
 }

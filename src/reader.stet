@@ -77,6 +77,14 @@ fn Line.page_size(self) -> (Length, Length) {
   (@length(width), @length(height))
 }
 
+fn Line.blank(self) -> Source {
+  match @words {
+    [] => :blank
+    ["keep"] => :kept_blank
+    else => fail @malformed()
+  }
+}
+
 fn Line.box(self) -> LetteringBox {
   [x, y, width, height, _, ..] = @words else fail @malformed()
   area = Rectangle {
@@ -123,7 +131,7 @@ fn missing(keyword: Keyword) -> Mistake {
 }
 
 fn Draft.add_page(edit self, line: Line, take source: Source) {
-  @can_mark_last_page = source is not :blank
+  @can_mark_last_page = source is :magazine(_) | :insert(_)
   @pages.push(Page { line: line.number, source })
 }
 
@@ -165,10 +173,7 @@ fn Draft.add(edit self, line: Line) {
       @add_page(line, :magazine(Original { chapter, number: line.whole_number() }))
     }
     :insert => @add_page(line, :insert(line.title()))
-    :blank => {
-      if not line.words.is_empty() { fail line.malformed() }
-      @add_page(line, :blank)
-    }
+    :blank => @add_page(line, line.blank())
     :spread => @add_half(line)
     :surprise => set_once(edit @marked_page(line).surprise, line.title(), line)
     :box => @marked_page(line).boxes.push(line.box())

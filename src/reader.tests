@@ -60,6 +60,7 @@ test "such a break is only space at either end of a line, where it hides nothing
 test "a line that can't be understood is refused" {
   expect refusal("blank\npgae 3").starts_with("line 2: `pgae` isn't one of: ")
   expect refusal("blank 2") == "line 1: expected `blank`"
+  expect refusal("blank {each("Keep", "keep it")}") == "line 1: expected `blank`"
   expect refusal("insert") == "line 1: expected `insert TITLE`"
   expect refusal("chapter") == "line 1: expected `chapter TITLE`"
   expect refusal("page 3") == "line 1: a `chapter` line has to come before its pages"
@@ -77,7 +78,7 @@ test "a plan that leaves something out is refused" {
 }
 
 test "a mark needs a page to be on" {
-  before = each("", "blank", "insert A\nblank", "insert A\nchapter B")
+  before = each("", "blank", "blank keep", "insert A\nblank", "insert A\nchapter B")
   expect refusal("{before}\nspread left X")
     .ends_with(": `spread` has to follow the `page` or `insert` that it's on")
 }
@@ -160,7 +161,7 @@ data Sheet {
   areas: List<Rectangle>,
 }
 
-type Step = sheet(Sheet) | blank | aside
+type Step = sheet(Sheet) | blank | kept_blank | aside
 
 // Returns the lines of a plan, and the pages that they stand for.
 fn write_plan(steps: [Step]) -> (List<Text>, List<Page>) {
@@ -172,6 +173,10 @@ fn write_plan(steps: [Step]) -> (List<Text>, List<Page>) {
       :blank => {
         lines.push("blank")
         pages.push(Page { line: lines.size, source: :blank })
+      }
+      :kept_blank => {
+        lines.push("blank keep")
+        pages.push(Page { line: lines.size, source: :kept_blank })
       }
       :aside => lines.append(["", " \t#insert Cut"])
     }

@@ -32,6 +32,7 @@ spec fn adds_line(pages: [Page], later: [Page], line: Line, chapter: Frozen<Text
           and chapter == original.chapter
         :insert(title) => line.keyword == :insert and gives_title(line.words, 0, title)
         :blank => line.keyword == :blank and line.words.is_empty()
+        :kept_blank => line.keyword == :blank and line.words.size == 1 and line.words[0] == "keep"
       }
   } else if is_mark(line.keyword) {
     later.size == pages.size > 0
