@@ -1,13 +1,11 @@
-import ./plan { Original, Positive }
+import ./plan { Chapter, Original, Positive }
 
 // Makes pages from their magazine numbers, where 0 stands for an insertion.
 fn book(numbers: [Int]) -> List<Page> {
+  chapter = Chapter { line: 1, title: Frozen.of(Text("One")) }
   numbers.map(number => {
     in_magazine = Positive.of(number) else return Page { line: 1, source: :blank }
-    Page {
-      line: 1,
-      source: :magazine(Original { chapter: Frozen.of(Text("One")), number: in_magazine }),
-    }
+    Page { line: 1, source: :magazine(Original { chapter, number: in_magazine }) }
   })
 }
 

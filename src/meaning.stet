@@ -41,11 +41,17 @@ spec fn gives_number(values: [Str], number: Int) -> Bool {
   values.size == 1 and values[0].parse_digits(10) == number
 }
 
-spec fn gives_source(keyword: Keyword, values: [Str], chapter: [Str], source: Source) -> Bool {
+// This is the last `chapter` among the first `count` lines.
+spec fn is_latest_chapter(written: [List<Str>], count: Int, chapter: Chapter) -> Bool {
+  gives_title(latest(written, count, :chapter), 0, chapter.title)
+    and 1 <= chapter.line <= count <= written.size
+    and keyword_of(written[chapter.line - 1]) == :chapter
+    and every later in chapter.line..count { keyword_of(written[later]) != :chapter }
+}
+
+spec fn gives_source(keyword: Keyword, values: [Str], source: Source) -> Bool {
   match source {
-    :magazine(original) => keyword == :page
-      and gives_number(values, original.number)
-      and gives_title(chapter, 0, original.chapter)
+    :magazine(original) => keyword == :page and gives_number(values, original.number)
     :insert(title) => keyword == :insert and gives_title(values, 0, title)
     :blank => keyword == :blank and values.is_empty()
     :kept_blank => keyword == :blank and values.size == 1 and values[0] == "keep"
@@ -84,7 +90,10 @@ spec fn keeps_line(pages: [Page], written: [List<Str>], index: Int) -> Bool {
   page = pages.get(pages_in(written, index + 1) - 1) else return false
   if is_mark(keyword) { return has_mark(page, keyword, words[1..], index + 1) }
   page.line == index + 1
-    and gives_source(keyword, words[1..], latest(written, index, :chapter), page.source)
+    and gives_source(keyword, words[1..], page.source)
+    and if page.source is :magazine(original) {
+      is_latest_chapter(written, index, original.chapter)
+    }
 }
 
 spec fn marks_on(page: Page, mark: Keyword) -> Int {

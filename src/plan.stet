@@ -18,8 +18,11 @@ pub data Page {
 // A `kept_blank` differs from a `blank` only in that a repair may not take it out.
 pub type Source = magazine(Original) | insert(title: Text) | blank | kept_blank
 
-// Where a page was first printed. A chapter's pages share one copy of its title.
-pub data Original { chapter: Frozen<Text>, number: Positive }
+// Where a page was first printed.
+pub data Original { chapter: Chapter, number: Positive }
+
+// `line` tells apart two chapters with one title. A chapter's pages share one copy of the title.
+pub data Chapter { line: Int, title: Frozen<Text> }
 
 // One side of the two-page picture that's named `spread`.
 pub data Half { spread: Text, side: Side }
@@ -35,7 +38,7 @@ pub data LetteringBox { line: Int, area: Rectangle, words: Text }
 
 pub fn Source.describe(self) -> Text {
   match self {
-    :magazine(original) => "{original.chapter}, magazine page {original.number}"
+    :magazine(original) => "{original.chapter.title}, magazine page {original.number}"
     :insert(title) => title
     :blank | :kept_blank => "blank"
   }

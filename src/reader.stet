@@ -5,7 +5,9 @@ import unicode
 import ./binding { Side }
 import ./invisible
 import ./paper { Length, Margin, Millimeters, Paper, Position, Rectangle, max_length }
-import ./plan { Half, LetteringBox, Original, Page, Plan, Positive, Source, has_each_half_once }
+import ./plan {
+  Chapter, Half, LetteringBox, Original, Page, Plan, Positive, Source, has_each_half_once,
+}
 
 // `line` is none if the mistake is something that the plan leaves out.
 pub data Mistake { line: Int?, message: Text }
@@ -111,7 +113,7 @@ type Draft {
   safety: Margin? = none,
   gutter: Margin? = none,
   multiple: Positive? = none,
-  chapter: Frozen<Text>? = none,
+  chapter: Chapter? = none,
   pages: List<Page> = [],
   can_mark_last_page: Bool = false,
   lines_of_halves: Map<Half, Int> = Map(),
@@ -165,7 +167,7 @@ fn Draft.add(edit self, line: Line) {
     :gutter => set_once(edit @gutter, line.margin(), line)
     :multiple => set_once(edit @multiple, line.whole_number(), line)
     :chapter => {
-      @chapter = Frozen.of(line.title())
+      @chapter = Chapter { line: line.number, title: Frozen.of(line.title()) }
       @can_mark_last_page = false
     }
     :page => {
@@ -226,9 +228,7 @@ pub fn read_plan(text: Str) -> Plan {
     invariant tracks(draft, written, index, :safety)
     invariant tracks(draft, written, index, :gutter)
     invariant tracks(draft, written, index, :multiple)
-    invariant if draft.chapter is some(title) {
-      gives_title(latest(written, index, :chapter), 0, title)
-    }
+    invariant if draft.chapter is some(chapter) { is_latest_chapter(written, index, chapter) }
 
     number = index + 1
     if hides_a_line(line) {

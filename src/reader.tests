@@ -16,7 +16,10 @@ test "pages are read in order, with their lines" {
     Page { line: 4, source: :insert("Title page") },
     Page {
       line: 6,
-      source: :magazine(Original { chapter: Frozen.of(Text("Issue #3")), number: 41 }),
+      source: :magazine(Original {
+        chapter: Chapter { line: 5, title: Frozen.of(Text("Issue #3")) },
+        number: 41,
+      }),
     },
     Page { line: 7, source: :blank },
   ]
@@ -190,7 +193,8 @@ fn write_sheet(edit lines: List<Text>, sheet: Sheet) -> Page {
   var source = Source.insert(title)
   if sheet.magazine_page is some(number) {
     lines.append(["chapter {title}", "page {number}"])
-    source = :magazine(Original { chapter: Frozen.of(Text(title)), number })
+    chapter = Chapter { line: lines.size - 1, title: Frozen.of(Text(title)) }
+    source = :magazine(Original { chapter, number })
   } else {
     lines.push("insert {title}")
   }

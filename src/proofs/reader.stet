@@ -20,8 +20,8 @@ spec fn adds_mark(page: Page, later: Page, line: Line) -> Bool {
   }
 }
 
-// What one line does to the pages, where `chapter` is the title that's in force.
-spec fn adds_line(pages: [Page], later: [Page], line: Line, chapter: Frozen<Text>?) -> Bool {
+// What one line does to the pages, where `chapter` is the one that's in force.
+spec fn adds_line(pages: [Page], later: [Page], line: Line, chapter: Chapter?) -> Bool {
   if starts_page(line.keyword) {
     later.size == pages.size + 1
       and (every at in 0..pages.size { later[at] == pages[at] })
@@ -54,11 +54,11 @@ proof fn one_more_line(
   written: [List<Str>],
   index: Int,
   line: Line,
-  chapter: Frozen<Text>?,
+  chapter: Chapter?,
 ) {
   require 0 <= index < written.size, line.number == index + 1
   require keyword_of(written[index]) == line.keyword, written[index][1..] == line.words
-  require if chapter is some(title) { gives_title(latest(written, index, :chapter), 0, title) }
+  require if chapter is some(in_force) { is_latest_chapter(written, index, in_force) }
   require has_written_pages(pages, written, index), adds_line(pages, later, line, chapter)
   claim has_written_pages(later, written, index + 1)
 
