@@ -1,0 +1,56 @@
+import ./gaps { find_gaps }
+import ./reader { read_plan }
+
+// Takes a plan's lines with commas between them.
+fn best_for(lines: Str, multiple: Int = 1) -> List<Size> {
+  figures = "size 128 182\nbleed 3\nsafety 2\ngutter 10\nmultiple {multiple}\nchapter One\n"
+  plan = read_plan(figures + lines.replace(",", "\n"))
+  best_blanks(plan, find_gaps(plan.pages))
+}
+
+const lost_on_right = "box 6 50 20 30 Wait!"
+
+test "a spread is mended, though that leaves more faults in all" {
+  expect best_for("page 2, spread right X, {lost_on_right}, page 3, spread left X, surprise Y")
+    == [1, 0, 0]
+}
+
+test "a surprise is saved before any number of boxes" {
+  expect best_for("insert A, surprise Y, {lost_on_right}, {lost_on_right}") == [1, 0]
+}
+
+test "a box is saved, though that takes a whole multiple of pages more" {
+  expect best_for("insert A, insert B, {lost_on_right}", multiple: 2) == [0, 1, 1]
+}
+
+test "fewer pages come before fewer changes" {
+  expect best_for("blank, blank, blank, insert A, surprise Y") == [1, 0]
+}
+
+test "fewer changes come before fewer blanks inside chapters" {
+  expect best_for("page 1, blank, blank, page 2", multiple: 5) == [0, 2, 1]
+}
+
+test "a blank goes outside a chapter, though that displaces a page" {
+  expect best_for("page 1, page 4, {lost_on_right}") == [1, 0, 0]
+}
+
+test "a blank goes where it displaces the fewest pages, or else as late as it can" {
+  expect best_for("page 2, page 3, insert A", multiple: 4) == [1, 0, 0, 0]
+  expect best_for("insert A, insert B, insert C, surprise Y") == [0, 0, 1, 0]
+}
+
+test "where the story runs on, a blank may stay but none is added" {
+  expect best_for("page 2, surprise Y, page 3, surprise Z") == [0, 0, 0]
+  expect best_for("page 2, surprise Y, blank, page 3, surprise Z") == [1, 1, 0]
+}
+
+test "a book of plain blanks keeps some pages" {
+  expect best_for("blank, blank, blank", multiple: 2) == [2]
+  expect best_for("blank", multiple: 128) == [128]
+}
+
+test "an odd multiple is met, and the sides are still right" {
+  expect best_for("insert A, surprise Y, insert B, surprise Z", multiple: 3) == [1, 1, 2]
+  expect best_for("insert A, surprise Y", multiple: 127) == [1, 125]
+}
