@@ -13,6 +13,9 @@ pub data Gap {
 
 pub fn Gap.given_blanks(self) -> Size { @end - @start }
 
+// A repair leaves this many blanks in the gap, which isn't the number that it was given.
+pub data Change { gap: Gap, blanks: Size }
+
 fn story_runs_on(page: Page, next: Page) -> Bool {
   page.source is :magazine(first)
     and next.source is :magazine(second)

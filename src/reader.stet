@@ -213,6 +213,11 @@ fn is_stray_break(char: Char) -> Bool {
 // What follows a stray break would be taken as more of a title or a comment, and go unchecked.
 fn hides_a_line(line: Str) -> Bool { unicode.trim(line).chars.any(char => is_stray_break(char)) }
 
+pub fn is_page_or_mark(line: Str) -> Bool {
+  first = unicode.words(line).first() else return false
+  Keyword.from_name(first) is some(:page | :insert | :blank | :spread | :surprise | :box)
+}
+
 pub fn read_plan(text: Str) -> Plan {
   claim if succeeds { has_each_half_once(result.pages) }
 
