@@ -35,4 +35,9 @@ fn openings(pages: [Page]) -> List<List<Text>> {
   rows
 }
 
+// Returns a page's description as the table shows it, which is without control characters.
+pub fn name_of(page: Page) -> Text {
+  unicode.format_table([[page.source.describe()]], []).trim_suffix("\n")
+}
+
 pub fn draw(pages: [Page]) -> Text { unicode.format_table(openings(pages), [:right, :right]) }

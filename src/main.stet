@@ -1,15 +1,19 @@
-// pageturn [--layout] [PLAN]
+// pageturn [--layout | --repair] [PLAN]
 //
-// Reads a page plan and prints its faults. Only this module does any input or output.
+// Reads a page plan and prints its faults, or the plan as repaired. Only this module does any input
+// or output.
 must only panic explicitly
 
 import cli
 import io
 import system
-import ./findings { examine }
+import ./findings { Findings, examine }
 import ./layout
+import ./plan { Plan, has_each_half_once }
 import ./reader { Mistake, read_plan }
+import ./repair { best_changes }
 import ./report
+import ./rewrite { rewrite }
 
 const exit_passed: u8 = 0
 const exit_faults: u8 = 1
@@ -20,7 +24,8 @@ const exit_output_lost: u8 = 3
 data Options {
   plan: cli.FileOrDash?,
   layout: Bool,  // first show which pages face each other
-}
+  repair: Bool,  // print the best plan that adding and taking out blanks can make
+} where not (layout and repair), "--repair prints a plan, so it can't be used with --layout"
 
 Options is cli.Cli { plan as "PLAN" }
 
@@ -32,6 +37,31 @@ fn read_text(options: Options) -> Text {
 
 fn stop(exit_code: u8, message: Str) -> u8 {
   io.report(exit_code, "pageturn: {system.unquoted_line(message)}")
+}
+
+fn exit_code_for(findings: Findings) -> u8 {
+  if findings.fault_count() == 0 { exit_passed } else { exit_faults }
+}
+
+fn output_lost(cause: io.Error) -> u8 {
+  stop(exit_output_lost, "the report is incomplete: {cause}")
+}
+
+// `plan` is what was read from `text`.
+fn print_repair(text: Str, plan: Plan) -> u8 {
+  proved require has_each_half_once(plan.pages)
+
+  changes = best_changes(plan) catch e { return stop(exit_unreadable, e.describe()) }
+  output = rewrite(text, plan.pages, changes)
+
+  // The verdict comes from the printed text, so it's the one that checking that text will give.
+  repaired = read_plan(output) catch _ { panic("a repaired plan can be read") }
+  findings = examine(repaired)
+  io.with_stdout(add => add(output)) catch e { return output_lost(e) }
+
+  for change in changes { io.print_error(report.describe_change(plan, change)) }
+  io.print_error(report.verdict(repaired, findings))
+  exit_code_for(findings)
 }
 
 fn main() -> u8 {
@@ -60,19 +90,20 @@ fn main() -> u8 {
   claim before report.describe(checked, found) { last examine(checked) returned found }
 
   options = cli.read<Options>("pageturn") catch e { return cli.report(e) }
-  plan = read_plan(read_text(options)) catch e {
+  text = read_text(options) catch e {
     return match e {
       Mistake(mistake) => stop(exit_unreadable, mistake.describe())
       io.Error(cause) => stop(exit_unreadable, "{cause}")
     }
   }
 
+  plan = read_plan(text) catch mistake { return stop(exit_unreadable, mistake.describe()) }
+  if options.repair { return print_repair(text, plan) }
+
   findings = examine(plan)
   var output = if options.layout { layout.draw(plan.pages) + "\n" } else { "" }
   output.add(report.describe(plan, findings))
-  io.with_stdout(add => add(output)) catch e {
-    return stop(exit_output_lost, "the report is incomplete: {e}")
-  }
+  io.with_stdout(add => add(output)) catch e { return output_lost(e) }
 
-  if findings.fault_count() == 0 { exit_passed } else { exit_faults }
+  exit_code_for(findings)
 }

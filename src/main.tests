@@ -358,8 +358,9 @@ test "a read that fails partway gets no verdict, though the plan was sound so fa
 }
 
 test "a reader that goes away ends the tool with 141" with scenarios {
+  arguments = each("book.plan", "--repair book.plan")
   with_tool(() => {
-    process = start_command("book.plan")
+    process = start_command(arguments)
     process.close_output()
     expect process.wait_for_exit(1m) == 141
   })
@@ -373,5 +374,114 @@ test "the whole report matches a simple model" (steps: List<model.Step>, multipl
     expect (Int(outcome.exit_code), outcome.stdout) == book.outcome()
     expect run_command("--layout", input: book.plan())
       == CommandResult { ..outcome, stdout: book.layout() + outcome.stdout }
+  })
+}
+
+fn small_book(multiple: Int, lines: [Str]) -> Text {
+  "size 112 174\nbleed 3\nsafety 3\ngutter 9\nmultiple {multiple}\n{lines.join("\n")}\n"
+}
+
+fn repair(plan: Str) -> CommandResult { run_command("--repair", input: plan) }
+
+fn repaired(plan: Str, told: [Str], exit_code: u8 = 0) -> CommandResult {
+  CommandResult { exit_code, stdout: plan, stderr: told.join("\n") + "\n" }
+}
+
+test "--repair moves a blank to where it mends a spread and a surprise" with scenarios {
+  one = "insert Title page\nchapter One\npage 40\npage 41\ninsert Sketch\n  box 40 40 20 20 Thanks!"
+  two = "\n# second week\nchapter Two\npage 112\n  spread right Wave\npage 113\n"
+    + "  spread left Wave\npage 114\n  surprise Father"
+  with_tool(() => {
+    write_file("book.plan", small_book(4, [one, two, "blank"]))
+    expect run_command("--repair book.plan") == repaired(small_book(4, [one, "blank", two]), [
+      "Added 1 blank before Two, magazine page 112 (line 15).",
+      "Took out 1 blank at the end.",
+      "No faults in 8 pages.",
+    ])
+  })
+}
+
+test "--repair takes a blank out of a spread, and adds one where a page was dropped"
+    with scenarios {
+  start = "chapter One\npage 11\npage 12\n  spread right Duel"
+  middle = "page 13\n  spread left Duel\npage 14"
+  end = "# an advertisement was here\npage 16\n  surprise Unmasked"
+  with_tool(() => {
+    expect repair(small_book(2, [start, "blank", middle, end]))
+      == repaired(small_book(2, [start, middle, "blank", end]), [
+        "Took out 1 blank before One, magazine page 13 (line 11).",
+        "Added 1 blank before One, magazine page 16 (line 15).",
+        "No faults in 6 pages.",
+      ])
+  })
+}
+
+test "--repair prints the plan and exits with 1 if faults remain" with scenarios {
+  pages = "page 20\n  spread right Fall\n  box 6 30 10 10 Ah\n"
+    + "page 21\n  spread left Fall\n  surprise Alive"
+  with_tool(() => {
+    expect repair(small_book(1, ["chapter One", pages])) == repaired(
+      small_book(1, ["chapter One", "blank", pages]),
+      ["Added 1 blank before One, magazine page 20 (line 7).", "2 faults in 3 pages."],
+      exit_code: 1,
+    )
+  })
+}
+
+test "--repair leaves a kept blank, and takes out the plain ones" with scenarios {
+  (start, end) = ("insert Title page\nblank keep", "chapter One\npage 8\n  surprise Ghost")
+  with_tool(() => {
+    expect repair(small_book(4, [start, "blank", "insert Contents", "blank", "  blank", end]))
+      == repaired(small_book(4, [start, "insert Contents", end]), [
+        "Took out 1 blank before Contents (line 9).",
+        "Took out 2 blanks before One, magazine page 8 (line 13).",
+        "No faults in 4 pages.",
+      ])
+  })
+}
+
+test "--repair keeps CR LF and a byte-order mark" with scenarios {
+  mark = each("", "\u{feff}")
+  start = "insert Title page\ninsert Contents"
+  end = "chapter One\npage 30\npage 31\npage 34\n  box 96 30 16 30 Run!"
+  given = mark + small_book(8, [start, end]).replace("\n", "\r\n")
+  best = mark + small_book(8, [start, "blank", end, "blank", "blank"]).replace("\n", "\r\n")
+  with_tool(() => {
+    expect repair(given) == repaired(best, [
+      "Added 1 blank before One, magazine page 30 (line 9).",
+      "Added 2 blanks at the end.",
+      "No faults in 8 pages.",
+    ])
+  })
+}
+
+test "--repair leaves a plan with no faults as it is, though it could be shorter" with scenarios {
+  plan = small_book(2, ["chapter One", "page 2", "page 3", "blank", "blank"]).trim_end()
+  with_tool(() => {
+    expect repair(plan) == repaired(plan, ["No faults in 4 pages."])
+  })
+}
+
+test "--repair names a page as --layout does" with scenarios {
+  (line, name) = each(("blank keep", "blank"), ("insert \u{1b}c\u{200e}", "\u{fffd}c"))
+  plan = small_book(1, ["blank", line, "insert A", "surprise Y"])
+  with_tool(() => {
+    expect run_command("--layout", input: plan).stdout.contains("  2  {name}\n")
+    expect repair(plan) == repaired(plan.replace_first("blank\n", ""), [
+      "Took out 1 blank before {name} (line 7).",
+      "No faults in 2 pages.",
+    ])
+  })
+}
+
+test "--repair refuses --layout, a multiple above 128 and a plan that can't be read"
+    with scenarios {
+  with_tool(() => {
+    expect run_command("--repair --layout book.plan")
+      == refused("--repair prints a plan, so it can't be used with --layout (see --help)")
+    expect repair(small_book(129, List.filled(each(1, 129), "insert Title page")))
+      == refused("--repair takes a `multiple` of at most 128, not 129")
+    expect repair(small_book(128, ["insert Title page"])).exit_code == 0
+    expect repair(small_book(1, ["insert"])) == refused("line 6: expected `insert TITLE`")
   })
 }

@@ -3,7 +3,9 @@ import printf
 import ./binding { PageNumber, side_of }
 import ./displacement { Run }
 import ./findings { Findings }
+import ./gaps { Change }
 import ./invisible
+import ./layout
 import ./lettering { LostBox }
 import ./paper { Edge, Overrun }
 import ./plan { Page, Plan }
@@ -102,10 +104,10 @@ fn run_entry(plan: Plan, run: Run) -> Text {
   "{pages} changed sides. {cause_of(plan, run)}."
 }
 
-fn verdict(plan: Plan, findings: Findings) -> Text {
+pub fn verdict(plan: Plan, findings: Findings) -> Text {
   count = findings.fault_count()
   faults = if count == 0 { "No faults" } else { count.with_noun("fault") }
-  "{faults} in {plan.pages.size.with_noun("page")}.\n"
+  "{faults} in {plan.pages.size.with_noun("page")}."
 }
 
 pub fn describe(plan: Plan, findings: Findings) -> Text {
@@ -116,5 +118,18 @@ pub fn describe(plan: Plan, findings: Findings) -> Text {
     + section("Lost lettering", findings.lost_lettering.map(lost => lettering_entry(lost)))
     + section("Page count", page_count_entries(plan, findings.pages_short))
     + section("Displaced pages", findings.displaced_runs.map(run => run_entry(plan, run)))
-    + verdict(plan, findings)
+    + "{verdict(plan, findings)}\n"
+}
+
+// `plan` is the one that was given, before the repair.
+pub fn describe_change(plan: Plan, change: Change) -> Text {
+  gained = change.blanks - change.gap.given_blanks()
+  action = if gained > 0 { "Added" } else { "Took out" }
+  place: Text = if plan.pages.get(change.gap.end) is some(next) {
+    "before {layout.name_of(next)} (line {next.line})"
+  } else {
+    "at the end"
+  }
+
+  "{action} {gained.abs().with_noun("blank")} {place}."
 }

@@ -39,6 +39,10 @@ without_output() { "$@" >&-; }
 for plan in sound.plan short.plan; do
   expect_exit 3 without_output "$PROGRAM" "$plan"
   expect_text err 'the report is incomplete'
+
+  expect_exit 3 without_output "$PROGRAM" --repair "$plan"
+  expect_text err 'the report is incomplete'
+  test "$(wc -l < err)" -eq 1
 done
 
 expect_exit 0 "$PROGRAM" --help
