@@ -383,7 +383,7 @@ fn small_book(multiple: Int, lines: [Str]) -> Text {
 
 fn repair(plan: Str) -> CommandResult { run_command("--repair", input: plan) }
 
-fn repaired(plan: Str, told: [Str], exit_code: u8 = 0) -> CommandResult {
+fn repaired(plan: Str, told: [Str], exit_code: Int = 0) -> CommandResult {
   CommandResult { exit_code, stdout: plan, stderr: told.join("\n") + "\n" }
 }
 
@@ -483,5 +483,38 @@ test "--repair refuses --layout, a multiple above 128 and a plan that can't be r
       == refused("--repair takes a `multiple` of at most 128, not 129")
     expect repair(small_book(128, ["insert Title page"])).exit_code == 0
     expect repair(small_book(1, ["insert"])) == refused("line 6: expected `insert TITLE`")
+  })
+}
+
+// The model tries every repair, so its books have to be short.
+type FewSteps = List<model.Step> where it.size <= 6
+
+test "a repair matches the best that a simple model finds" (
+  steps: FewSteps,
+  multiple: model.Multiple,
+) with scenarios {
+  book = model.gather(steps, multiple)
+  with_tool(() => {
+    outcome = repair(book.plan())
+    expect (outcome.exit_code, outcome.stdout, outcome.stderr) == book.repair()
+  })
+}
+
+fn without_plain_blanks(plan: Str) -> List<Str> { plan.lines().filter(line => line != "blank") }
+
+test "a repair changes only blanks, agrees with the checker and is final" (
+  steps: List<model.Step>,
+  multiple: model.Multiple,
+) with scenarios {
+  plan = model.gather(steps + [:insert_blank], multiple).plan()
+  with_tool(() => {
+    outcome = repair(plan)
+    expect without_plain_blanks(outcome.stdout) == without_plain_blanks(plan)
+
+    checked = run_command("", input: outcome.stdout)
+    closing_line = checked.stdout.lines().last() else panic("the repaired plan is accepted")
+    expect outcome.stderr.lines().last() == closing_line and outcome.exit_code == checked.exit_code
+    expect not checked.stdout.contains("Page count")
+    expect repair(outcome.stdout) == repaired(outcome.stdout, [closing_line], outcome.exit_code)
   })
 }

@@ -23,7 +23,14 @@ pub type Step =
 // Boxes are 2 mm wide and 3 mm high. The trimmed page runs from 1 to 10 across and 1 to 11 down.
 const printer: List<Str> = ["size 9 10", "bleed 1", "safety 1", "gutter 3", "chapter Part 1"]
 
-data Sheet { line: Int, title: Text, was_right: Bool?, half: (Name, Bool)?, marks: Marks }
+data Sheet {
+  line: Int,
+  title: Text,
+  was_right: Bool? = none,
+  half: (Name, Bool)? = none,
+  marks: Marks = Marks {},
+  origin: (Int, Int)? = none,  // the chapter and the magazine's number
+}
 
 pub type Book { lines: List<Text>, multiple: Multiple, chapter: Int = 1, sheets: List<Sheet> = [] }
 
@@ -61,6 +68,7 @@ fn Book.add(edit self, line: Str, was_right: Bool?, half: (Name, Bool)?, marks: 
 fn Book.take_page(edit self, edit number: Int, half: (Name, Bool)?, marks: Marks = Marks {}) {
   number += 1
   @add("page {number}", right_hand_pages(number).has(number), half, marks)
+  @sheets[@sheets.size - 1].origin = (@chapter, number)
 }
 
 pub fn gather(steps: [Step], multiple: Multiple) -> Book {
@@ -237,4 +245,122 @@ pub fn Book.outcome(self) -> (Int, Text) {
   faults = sections[..4].sum(section => section.1.size)
   verdict = if faults == 0 { "No faults" } else { faults.with_noun("fault") }
   (min(faults, 1), "{report}{verdict} in {@sheets.size.with_noun("page")}.\n")
+}
+
+// A repair is modeled by making each book that's allowed, and checking it as above.
+
+// The lines of a gap's plain blanks, and the fixed pages that come before and after it.
+data Gap { blanks: List<Int> = [], earlier: List<Sheet> = [], later: List<Sheet> }
+
+fn Book.gaps(self) -> List<Gap> {
+  fixed = @sheets.filter(sheet => @lines[sheet.line - 1] != "blank")
+  var gaps = List.filled_by(fixed.size + 1, at => Gap { earlier: fixed[..at], later: fixed[at..] })
+  for sheet in @sheets {
+    if not fixed.has(sheet) {
+      gaps[fixed.count(other => other.line < sheet.line)].blanks.push(sheet.line)
+    }
+  }
+
+  gaps
+}
+
+fn Gap.is_closed(self) -> Bool {
+  @earlier.last()?.origin is some((chapter, number))
+    and @later.first()?.origin == (chapter, number + 1)
+}
+
+fn Gap.is_inside_chapter(self) -> Bool {
+  chapters = @earlier.filter_map(sheet => sheet.origin).map(origin => origin.0)
+  @later.any(sheet => sheet.origin is some((chapter, _)) and chapters.has(chapter))
+}
+
+// Each has a number of blanks for every gap. An open gap may gain one more than the program tries,
+// and the last gap has just enough for the printer.
+fn Book.allowed_repairs(self, gaps: [Gap]) -> List<List<Int>> {
+  var repairs: List<List<Int>> = [[]]
+  for gap in gaps[..gaps.size - 1] {
+    most = gap.blanks.size + if gap.is_closed() { 0 } else { 2 }
+    repairs = repairs.flat_map(start => List.filled_by(most + 1, count => start + [count]))
+  }
+
+  for edit counts in repairs {
+    pages = counts.size + counts.sum()
+    var enough = Int(@multiple)
+    while enough < pages { enough += @multiple }
+    counts.push(enough - pages)
+  }
+
+  repairs
+}
+
+fn Book.with_blanks(self, gaps: [Gap], counts: [Int]) -> Book {
+  var book = Book { lines: [], multiple: @multiple }
+  for at, gap in gaps {
+    book.sheets.grow_by(counts[at], Sheet { line: 0, title: "blank" })
+    book.sheets.extend(gap.later.first_items(1))
+  }
+
+  book
+}
+
+// The ticket's order, where the first number that differs decides.
+fn Book.rank(self, gaps: [Gap], counts: [Int]) -> List<Int> {
+  book = @with_blanks(gaps, counts)
+  var changes = 0, inside = 0, displaced = 0
+  for at, gap in gaps {
+    changes += (counts[at] - gap.blanks.size).abs()
+    if gap.is_inside_chapter() { inside += counts[at] }
+  }
+
+  for index, sheet in book.sheets {
+    if sheet.was_right == (not book.is_right(index + 1)) { displaced += 1 }
+  }
+
+  faults: List<Int> = [book.spreads().size, book.surprises().size, book.lettering().size]
+  faults + [book.sheets.size, changes, inside, displaced] + counts
+}
+
+fn Book.plan_with_blanks(self, gaps: [Gap], counts: [Int]) -> Text {
+  var lines = @lines.map(line => "{line}\n")
+  _ = lines[lines.size - 1].pop()  // The last line has no ending.
+  for at, gap in gaps {
+    for line in gap.blanks[min(counts[at], gap.blanks.size)..] { lines[line - 1] = "" }
+    if counts[at] <= gap.blanks.size { continue }
+    added = "blank\n".repeat(counts[at] - gap.blanks.size)
+    var above = (gap.later.first()?.line else lines.size + 1) - 1
+    if above < @sheets[0].line {
+      lines[above] = added + lines[above]
+    } else {
+      while @lines[above - 1].starts_with("chapter") { above -= 1 }
+      lines[above - 1] = "{lines[above - 1].trim_end()}\n{added}"
+    }
+  }
+
+  lines.join("")
+}
+
+// Returns the exit code, standard output and standard error that --repair should give.
+pub fn Book.repair(self) -> (Int, Text, Text) {
+  if @sheets.is_empty() { return (2, "", "pageturn: the plan has no pages\n") }
+  gaps = @gaps()
+  counts = if @outcome().0 == 0 {
+    gaps.map(gap => gap.blanks.size)
+  } else {
+    @allowed_repairs(gaps).min_by(counts => @rank(gaps, counts)) else panic("there's a repair")
+  }
+
+  var told = ""
+  for at, gap in gaps {
+    place =
+      gap.later.first().map(next => "before {next.title} (line {next.line})") else "at the end"
+    gained = counts[at] - gap.blanks.size
+    if gained > 0 { told.add("Added {gained.with_noun("blank")} {place}.\n") }
+    if gained < 0 {
+      told.add("Took out {(-gained).with_noun("blank")} {place}.\n")
+    }
+  }
+
+  (exit_code, report) = @with_blanks(gaps, counts).outcome()
+  closing_line = report.lines().last() else panic("a report has a closing line")
+  (exit_code, @plan_with_blanks(gaps, counts), "{told}{closing_line}\n")
 }
