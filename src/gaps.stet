@@ -31,8 +31,62 @@ fn are_one_spread(page: Page, next: Page) -> Bool {
     and second.side == :left
 }
 
+spec fn chapter_at(pages: [Page], index: Int) -> Int? {
+  if pages.get(index)?.source is some(:magazine(original)) { original.chapter.line } else { none }
+}
+
+spec fn number_at(pages: [Page], index: Int) -> Int? {
+  if pages.get(index)?.source is some(:magazine(original)) { original.number } else { none }
+}
+
+spec fn is_story_unbroken(pages: [Page], gap: Gap) -> Bool {
+  chapter_at(pages, gap.start - 1) == chapter_at(pages, gap.end)
+    and number_at(pages, gap.start - 1) is some(first)
+    and number_at(pages, gap.end) is some(second)
+    and second == first + 1
+}
+
+spec fn is_between_halves(pages: [Page], gap: Gap) -> Bool {
+  pages.get(gap.start - 1)?.half is some(first)
+    and pages.get(gap.end)?.half is some(second)
+    and (first.side, second.side) == (:right, :left)
+    and first.spread == second.spread
+}
+
+spec fn is_within_a_chapter(pages: [Page], gap: Gap) -> Bool {
+  any earlier in 0..gap.start {
+    any later in gap.end..pages.size {
+      chapter_at(pages, earlier) is not none
+        and chapter_at(pages, earlier) == chapter_at(pages, later)
+    }
+  }
+}
+
+spec fn is_gap(pages: [Page], gap: Gap) -> Bool {
+  gap.end <= pages.size
+    and (every index in gap.start..gap.end { pages[index].source is :blank })
+    and (gap.end == pages.size or pages[gap.end].source is not :blank)
+    and gap.story_runs_on == is_story_unbroken(pages, gap)
+    and gap.is_inside_spread == is_between_halves(pages, gap)
+    and gap.is_inside_chapter == is_within_a_chapter(pages, gap)
+}
+
+// The gaps and the fixed pages between them make up the whole book.
+pub spec fn lists_gaps(gaps: [Gap], pages: [Page]) -> Bool {
+  gaps.size > 0
+    and gaps[0].start == 0
+    and gaps[gaps.size - 1].end == pages.size
+    and (every at in 1..gaps.size { gaps[at].start == gaps[at - 1].end + 1 })
+    and every gap in gaps { is_gap(pages, gap) }
+}
+
 // Returns the index of the last magazine page under each `chapter` line.
 fn chapter_ends(pages: [Page]) -> Map<Int, Size> {
+  claim every line, end in result { chapter_at(pages, end) == line }
+  claim every index in 0..pages.size {
+    if chapter_at(pages, index) is some(line) { result.get(line) is some(end) and index <= end }
+  }
+
   var ends = Map<Int, Size>()
   for index, page in pages {
     if page.source is :magazine(original) { ends[original.chapter.line] = index }
@@ -43,10 +97,34 @@ fn chapter_ends(pages: [Page]) -> Map<Int, Size> {
 
 // Returns the gaps in book order. There's one more than there are fixed pages.
 pub fn find_gaps(pages: [Page]) -> List<Gap> {
+  claim lists_gaps(result, pages)
+
   ends = chapter_ends(pages)
   var gaps = List<Gap>()
   var start: Size = 0, chapter_end = -1
   for index, page in pages {
+    invariant start <= index and every at in start..index { pages[at].source is :blank }
+    invariant if gaps.last() is some(last) {
+      gaps[0].start == 0 and start == last.end + 1
+    } else {
+      start == 0
+    }
+
+    invariant every at in 1..gaps.size { gaps[at].start == gaps[at - 1].end + 1 }
+    invariant every gap in gaps { is_gap(pages, gap) }
+
+    // `chapter_end` is the furthest page of any chapter that has begun.
+    invariant chapter_end == -1 or any earlier in 0..start {
+      chapter_at(pages, earlier) is not none
+        and chapter_at(pages, earlier) == chapter_at(pages, chapter_end)
+    }
+
+    invariant every earlier in 0..start {
+      if chapter_at(pages, earlier) is some(line) {
+        ends.get(line) is some(end) and end <= chapter_end
+      }
+    }
+
     if page.source is :blank { continue }
     gaps.push(Gap {
       start,

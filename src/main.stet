@@ -51,6 +51,32 @@ fn output_lost(cause: io.Error) -> u8 {
 fn print_repair(text: Str, plan: Plan) -> u8 {
   proved require has_each_half_once(plan.pages)
 
+  // The exit code is that of checking what was printed.
+  claim (io.with_stdout never called) == (plan.multiple > 128)
+  claim if plan.multiple > 128 { result == 2 }
+  claim if io.with_stdout failed _ { result == 3 }
+  claim if io.with_stdout returned _ { result <= 1 }
+
+  claim if result <= 1 {
+    last read_plan(checked) returned _ and io.printed() == checked
+  }
+
+  claim if result <= 1 {
+    last examine returned found and (result == 0) == (found.fault_count() == 0)
+  }
+
+  claim after read_plan(_) returned repaired { examine(repaired) called }
+
+  // What's printed is the given text with the best changes, and the verdict is about that.
+  claim before rewrite(given, pages, made) {
+    given == text and pages == plan.pages and last best_changes(plan) returned made
+  }
+
+  claim before read_plan(printed) { last rewrite returned rewritten and rewritten == printed }
+  claim before report.verdict(checked, found) {
+    last read_plan returned given and given == checked and last examine(checked) returned found
+  }
+
   changes = best_changes(plan) catch e { return stop(exit_unreadable, e.describe()) }
   output = rewrite(text, plan.pages, changes)
 
@@ -66,7 +92,7 @@ fn print_repair(text: Str, plan: Plan) -> u8 {
 
 fn main() -> u8 {
   // The codes are written out, so that a slip in a constant can't change a claim as well.
-  claim if not cli.read failed _ {
+  claim if not cli.read failed _ and print_repair never called {
     if examine never called {
       result == 2
     } else if io.with_stdout returned _ {
@@ -81,10 +107,21 @@ fn main() -> u8 {
   // Only a failed read or the reader turns a plan away, and the reader gets all of its text.
   claim (cli.read returned _) == (read_text called)
   claim (read_text returned _) == (read_plan called)
-  claim before read_plan(text) { last read_text returned given and given == text }
+  claim before read_plan(text) {
+    (last read_text returned given and given == text)
+      or (last rewrite returned rewritten and rewritten == text)
+  }
+
+  // With --repair, and only then, a plan that's read goes to the repair, which has the last word.
+  claim (print_repair called)
+    == (read_plan returned _ and last cli.read<Options> returned asked and asked.repair)
+  claim before print_repair(text, plan) { last read_plan(text) returned given and given == plan }
+  claim before print_repair(text, _) { last read_text returned given and given == text }
+  claim print_repair called or rewrite never called
+  claim every print_repair(_, _) returned code { result == code }
 
   // A plan that's read is checked as it stands, and what's reported is what the check found.
-  claim (read_plan returned _) == (report.describe called)
+  claim (read_plan returned _ and print_repair never called) == (report.describe called)
   claim before examine(checked) { last read_plan returned given and given == checked }
   claim before layout.draw(pages) { last read_plan returned given and given.pages == pages }
   claim before report.describe(checked, found) { last examine(checked) returned found }

@@ -8,6 +8,7 @@ import ./search { best_blanks, max_multiple }
 // Returns the changes of the best repair, in book order.
 pub fn best_changes(plan: Plan) -> List<Change> {
   proved require has_each_half_once(plan.pages)
+  claim fails == (plan.multiple > 128)
 
   if plan.multiple > max_multiple {
     message = "--repair takes a `multiple` of at most {max_multiple}, not {plan.multiple}"
