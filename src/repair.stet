@@ -1,14 +1,32 @@
 // Decides what `--repair` changes.
 import ./findings { examine }
-import ./gaps { Change, find_gaps }
+import ./gaps { Change, Gap, find_gaps, lists_gaps }
 import ./plan { Plan, has_each_half_once }
+import ./ranking { is_best }
 import ./reader { Mistake }
 import ./search { best_blanks, max_multiple }
+
+// `changes` has each gap where `repair` differs from the given plan, in book order.
+spec fn lists_changes(changes: [Change], gaps: [Gap], repair: [Size]) -> Bool {
+  repair.size == gaps.size
+    and changes
+      == range_list(0, gaps.size)
+        .filter(at => repair[at] != gaps[at].end - gaps[at].start)
+        .map(at => Change { gap: gaps[at], blanks: repair[at] })
+}
 
 // Returns the changes of the best repair, in book order.
 pub fn best_changes(plan: Plan) -> List<Change> {
   proved require has_each_half_once(plan.pages)
   claim fails == (plan.multiple > 128)
+  claim if succeeds and examine(plan).fault_count() == 0 { result.is_empty() }
+  claim if succeeds and examine(plan).fault_count() > 0 {
+    found = find_gaps(plan.pages)
+    best = best_blanks(plan, found)
+    lists_gaps(found, plan.pages)
+      and is_best(plan, found, best)
+      and lists_changes(result, found, best)
+  }
 
   if plan.multiple > max_multiple {
     message = "--repair takes a `multiple` of at most {max_multiple}, not {plan.multiple}"

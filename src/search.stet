@@ -3,10 +3,15 @@
 // What's best from some gap on depends only on the number of pages before it, and repeats with the
 // period of both the sides and the printer's multiple. So the search goes from the last gap to the
 // first, and works out the best choice at each for every such number within one period.
+part proofs/search
+
 import ./binding { side_of }
-import ./gaps { Gap }
-import ./paper { Paper }
-import ./plan { Page, Plan, Positive }
+import ./gaps { Gap, lists_gaps }
+import ./plan { Plan }
+import ./ranking {
+  Tally, is_allowed, is_best, is_better, is_preferred, keeps_the_story_whole, pages_from, sum_of,
+  tally_at, tally_from, wins_a_tie,
+}
 import ./score { Score, gap_score, page_score }
 
 pub const max_multiple = 128
@@ -21,52 +26,89 @@ fn most_worth_trying(gap: Gap) -> Int {
 }
 
 // Returns the best choice at `gap` for each number of pages before it. `later` has those of the
-// next gap, and `page` is between the two.
-fn choose(paper: Paper, gap: Gap, page: Page, later: [Choice]) -> List<Choice> {
-  on_right = page_score(paper, page, :right)
-  on_left = page_score(paper, page, :left)
-  List.filled_by(later.size, before => {
+// next gap.
+fn choose(plan: Plan, gap: Gap, later: [Choice]) -> List<Choice> {
+  proved require gap.end < plan.pages.size
+  claim is_best_row(plan, gap, later, result)
+
+  on_right = page_score(plan.paper, plan.pages[gap.end], :right)
+  on_left = page_score(plan.paper, plan.pages[gap.end], :left)
+  var row = List<Choice>()
+  for before in 0..later.size {
+    invariant row.size == before
+    invariant every done, choice in row {
+      is_first_best(plan, gap, later, done, choice, most_tried(gap) + 1)
+    }
+
     var best: Choice? = none
-    for blanks in 0..=most_worth_trying(gap) {
+    for blanks in 0..most_worth_trying(gap) + 1 {
+      invariant if best is some(so_far) {
+        is_first_best(plan, gap, later, before, so_far, blanks)
+      } else {
+        blanks == 0
+      }
+
       number = before + blanks + 1
       side = side_of(number)
       score = gap_score(gap, blanks, side)
         .plus(if side == :right { on_right } else { on_left })
         .plus(later[number % later.size].score)
+      prove tally_of(score) == outcome(plan, gap, later, before, blanks)
       if best is not some(so_far) or score < so_far.score { best = Choice { blanks, score } }
     }
 
-    best else panic("no blanks is always a choice")
-  })
+    row.push(best else panic("no blanks is always a choice"))
+  }
+
+  row
 }
 
 // The last gap only has to make up the printer's multiple.
-fn choose_last(gap: Gap, before: Size, multiple: Positive) -> Choice {
-  blanks = (-before).floor_mod(multiple)
+fn choose_last(plan: Plan, gap: Gap, before: Size) -> Choice {
+  proved require plan.multiple <= max_multiple, gap.end == plan.pages.size
+  claim ends_the_book(plan, gap, before, result)
+
+  blanks = (-before).floor_mod(plan.multiple)
   Choice { blanks, score: gap_score(gap, blanks, side_of(before + blanks + 1)) }
 }
 
 // Returns the number of blanks in each gap of the best repair.
 pub fn best_blanks(plan: Plan, gaps: [Gap]) -> List<Size> {
-  require plan.multiple <= max_multiple, gaps.size > 0
+  proved require plan.multiple <= max_multiple, lists_gaps(gaps, plan.pages)
+  claim is_best(plan, gaps, result)
 
   last = gaps.size - 1
   if last == 0 { return [plan.multiple] }  // With no fixed pages, the book still needs one page.
 
   period = if plan.multiple % 2 == 0 { plan.multiple } else { 2 * plan.multiple }
-  var choices = List.filled_by(period, before => choose_last(gaps[last], before, plan.multiple))
+  var choices = List.filled_by(period, before => choose_last(plan, gaps[last], before))
+
+  // Only the proof keeps the scores of every gap, which would take eight times the memory.
   var table = List.filled(gaps.size, List<Size>())
   table[last] = choices.map(choice => choice.blanks)
+  spec var rows = gaps.map(_ => choices)
   for at in reverse 0..last {
-    choices = choose(plan.paper, gaps[at], plan.pages[gaps[at].end], choices)
+    invariant is_solved(Solution { plan, gaps, period, rows }, at) and rows[at] == choices
+    invariant table.size == gaps.size
+      and every done in at..gaps.size { has_blanks_of(table[done], rows[done]) }
+
+    choices = choose(plan, gaps[at], choices)
     table[at] = choices.map(choice => choice.blanks)
+    spec rows = rows.with_item_at(at, choices)
   }
 
   var blanks = List<Size>(), before = 0
-  for row in table {
+  spec solution = Solution { plan, gaps, period, rows }
+  spec var path: [Int] = [0]
+  for at, row in table {
+    invariant blanks.size == at and follows(solution, blanks, path)
+    invariant 0 <= before < period and before == path[at]
+
     blanks.push(row[before])
     before = (before + row[before] + 1) % period
+    spec path = path + [before]
   }
 
+  proof following_it_is_best(solution, blanks, path)
   blanks
 }
