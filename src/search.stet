@@ -101,6 +101,7 @@ pub fn best_blanks(plan: Plan, gaps: [Gap]) -> List<Size> {
   spec solution = Solution { plan, gaps, period, rows }
   spec var path: [Int] = [0]
   for at, row in table {
+    // This is what the lemma below needs of the loop.
     invariant blanks.size == at and follows(solution, blanks, path)
     invariant 0 <= before < period and before == path[at]
 

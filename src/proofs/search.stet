@@ -92,16 +92,6 @@ spec fn follows(solution: Solution, repair: [Size], path: [Int]) -> Bool {
 proof fn whole_periods_change_nothing(count: Int, more: Int, period: Int, divisor: Int) {
   require count >= 0, more >= 0, period > 0, divisor > 0, period % divisor == 0
   claim (count % period + more) % divisor == (count + more) % divisor
-
-  laps = count / period * (period / divisor)
-  rest = count % period + more
-  division_is_unique(count + more, divisor, laps + rest / divisor, rest % divisor)
-}
-
-proof fn fewest_to_reach_the_multiple(count: Int, fewest: Int, other: Int, multiple: Int) {
-  require count >= 0, other >= 0, 0 <= fewest < multiple
-  require (count + fewest) % multiple == 0, (count + other) % multiple == 0
-  claim fewest <= other
 }
 
 // A fixed page fares the same wherever it lands on one side.
@@ -160,16 +150,11 @@ proof fn is_unbeaten(
 
   Solution { plan, gaps, period, rows } = solution
   best = rows[at][column]
-  if at == gaps.size - 1 {
-    fewest_to_reach_the_multiple(column, best.blanks, moved + other[at], plan.multiple)
-  } else {
+  if at < gaps.size - 1 {
     excess = max(other[at] - most_tried(gaps[at]) + 1, 0) / 2 * 2
     tried = other[at] - excess
     next = column + tried + 1
-    rest = moved + excess + pages_from(other, at + 1)
     same_side(plan, gaps[at], before, other[at], column, tried)
-    whole_periods_change_nothing(next, 0, period, 2)
-    whole_periods_change_nothing(next, rest, period, plan.multiple)
     is_unbeaten(solution, other, at + 1, before + other[at] + 1, next % period, moved + excess)
     prove not is_better(outcome(plan, gaps[at], rows[at + 1], column, tried), tally_of(best.score))
   }
@@ -198,7 +183,6 @@ proof fn wins_every_tie(
     next = path[at] + other[at] + 1
     same_side(plan, gaps[at], before, other[at], path[at], other[at])
     whole_periods_change_nothing(next, 0, period, 2)
-    whole_periods_change_nothing(next, pages_from(other, at + 1), period, plan.multiple)
     is_unbeaten(solution, other, at + 1, before + other[at] + 1, next % period, 0)
     prove not is_better(
       tally_of(rows[at][path[at]].score),
