@@ -387,6 +387,18 @@ fn repaired(plan: Str, told: [Str], exit_code: Int = 0) -> CommandResult {
   CommandResult { exit_code, stdout: plan, stderr: told.join("\n") + "\n" }
 }
 
+test "--repair mends all four faults of the example, as README.md shows" with scenarios {
+  plan = lighthouse.utf8_lossy()
+  best = plan.replace("sketch\n", "sketch\nblank\n") + "blank\n".repeat(6)
+  with_tool(() => {
+    expect repair(plan) == repaired(best, [
+      "Added 1 blank before The Storm, magazine page 112 (line 17).",
+      "Added 6 blanks at the end.",
+      "No faults in 16 pages.",
+    ])
+  })
+}
+
 test "--repair moves a blank to where it mends a spread and a surprise" with scenarios {
   one = "insert Title page\nchapter One\npage 40\npage 41\ninsert Sketch\n  box 40 40 20 20 Thanks!"
   two = "\n# second week\nchapter Two\npage 112\n  spread right Wave\npage 113\n"
