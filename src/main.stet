@@ -66,6 +66,9 @@ fn print_repair(text: Str, plan: Plan) -> u8 {
   }
 
   claim after read_plan(_) returned repaired { examine(repaired) called }
+  claim before examine(checked) {
+    read_plan never called or (last read_plan returned given and given == checked)
+  }
 
   // What's printed is the given text with the best changes, and the verdict is about that.
   claim before rewrite(given, pages, made) {
