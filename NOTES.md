@@ -1,7 +1,8 @@
 # Notes
 
 ## Open questions about the spec
-- **Does the story run on across an `insert` or a `blank keep`?** Taken as no. In `page 12`, `insert Sketch`, `page 13`, neither gap goes from one magazine page to the next, so a repair may add blanks beside the sketch. They count as blanks inside a chapter. The alternative is to close both gaps.
+- **What if a closing insert can't be the last page without a fault?** With an even `multiple` the last page is a right-hand page, where a colophon's lettering may run into the spine, and where the left half of a spread can't be. The ticket makes no exception, but rule 9 outranks it. So the insert goes last only if that costs no spread, surprise, box or page, and otherwise the plan is repaired as if it had no closing insert. The alternative is to put it last and report the fault.
+- **Should such a book still trail off in all of its spare blanks?** Taken as yes, since the ticket asks only for the last page. The alternative is to move as many as can be moved, which often leaves just one after the insert.
 
 ## Rules that must always hold
 1. A spread passes only if its right half is on a right-hand page and its left half is on the page that faces it.
@@ -14,6 +15,7 @@
 8. A repair changes only plain blanks, and adds none where the story runs on. Every other page keeps its order and its marks.
 9. If any allowed repair has no faults, the printed plan has none. For a plan with faults, no allowed repair is better by the order in README.md.
 10. Checking the printed plan gives the same closing line and exit code as the repair gave, and repairing it again changes nothing.
+11. Ending with a closing insert never makes a repaired book longer. A plan with no closing insert is repaired by the rest of the order alone.
 
 ## Other rules that a user would notice
 - Lettering that exactly touches a limit passes. A box that lies off the artwork is a fault, not a mistake in the plan.
@@ -29,6 +31,8 @@
 - An invisible character is written as its code, such as `<U+200B>`, in a refusal and in the name of a spread that lacks a half. A byte-order mark is ignored only at the very start of a plan.
 - Only a plan's first mistake is reported, and such a plan gets no verdict.
 - Two `chapter` lines are two chapters to a repair, even with the same title.
+- Any `insert` that's the last fixed page is a closing insert, even a title page that's the plan's only page.
+- A repair that leaves blanks after a closing insert doesn't say why.
 - `--repair` refuses a `multiple` above 128 even in a plan with no faults.
 - A last line that has to be given an ending gets the first line's.
 - A repaired plan keeps any control characters that it was given. The lines on standard error replace them, as a report does.
@@ -47,3 +51,4 @@
 - The spine swallows the same width on every page.
 - Lettering is measured at the book's size, so any scaling from the magazine's is done already.
 - A closed pipe ends the program with 141, and not 3.
+- The story doesn't run on across an `insert` or a `blank keep`. In `page 12`, `insert Sketch`, `page 13`, a repair may add blanks beside the sketch, and they count as blanks inside a chapter.
