@@ -9,6 +9,7 @@ pub data Gap {
   story_runs_on: Bool = false,
   is_inside_spread: Bool = false,  // after a spread's right half, and before its left
   is_inside_chapter: Bool = false,
+  follows_closing_insert: Bool = false,  // the last gap, if the last fixed page is an insert
 } where start <= end
 
 pub fn Gap.given_blanks(self) -> Size { @end - @start }
@@ -62,6 +63,10 @@ spec fn is_within_a_chapter(pages: [Page], gap: Gap) -> Bool {
   }
 }
 
+spec fn is_after_closing_insert(pages: [Page], gap: Gap) -> Bool {
+  gap.end == pages.size and pages.get(gap.start - 1)?.source is some(:insert(_))
+}
+
 spec fn is_gap(pages: [Page], gap: Gap) -> Bool {
   gap.end <= pages.size
     and (every index in gap.start..gap.end { pages[index].source is :blank })
@@ -69,6 +74,7 @@ spec fn is_gap(pages: [Page], gap: Gap) -> Bool {
     and gap.story_runs_on == is_story_unbroken(pages, gap)
     and gap.is_inside_spread == is_between_halves(pages, gap)
     and gap.is_inside_chapter == is_within_a_chapter(pages, gap)
+    and gap.follows_closing_insert == is_after_closing_insert(pages, gap)
 }
 
 // The gaps and the fixed pages between them make up the whole book.
@@ -141,6 +147,7 @@ pub fn find_gaps(pages: [Page]) -> List<Gap> {
     }
   }
 
-  gaps.push(Gap { start, end: pages.size })
+  follows_closing_insert = start > 0 and pages[start - 1].source is :insert(_)
+  gaps.push(Gap { start, end: pages.size, follows_closing_insert })
   gaps
 }

@@ -38,3 +38,12 @@ test "a gap is inside a spread only between its right half and its left" {
   (first, second) = each(("left X", "right X"), ("right X", "left Y"))
   expect not gaps_of("insert A, spread {first}, insert B, spread {second}")[1].is_inside_spread
 }
+
+test "an insert closes the book only if it's the last fixed page" {
+  expect gaps_of("insert A, page 1, insert B, insert C{each("", ", blank, chapter Two")}")
+      .map(gap => gap.follows_closing_insert)
+    == [false, false, false, false, true]
+
+  lines = each("insert A, blank keep", "insert A, page 1, blank", "blank")
+  expect not gaps_of(lines).any(gap => gap.follows_closing_insert)
+}
