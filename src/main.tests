@@ -498,6 +498,89 @@ test "--repair refuses --layout, a multiple above 128 and a plan that can't be r
   })
 }
 
+test "--repair puts the padding between an afterword and a colophon" with scenarios {
+  start = "insert Title page\nchapter One\npage 40\npage 41\ninsert Afterword\n"
+    + "  box 40 40 20 20 Thank you!"
+  end = "\n# back matter\ninsert Colophon"
+  with_tool(() => {
+    expect repair(small_book(8, [start, end]))
+      == repaired(small_book(8, [start, "blank", "blank", "blank", end]), [
+        "Added 3 blanks before Colophon (line 14).",
+        "No faults in 8 pages.",
+      ])
+  })
+}
+
+test "--repair moves the blanks after a closing insert, and tells of two changes" with scenarios {
+  story = "page 10\n  surprise Ghost\npage 11"
+  given = small_book(8, ["chapter One", story, "insert Colophon"]) + "blank\n".repeat(5)
+  best = small_book(8, ["chapter One", "blank", story, "blank\n".repeat(4) + "insert Colophon"])
+  with_tool(() => {
+    expect repair(given) == repaired(best, [
+      "Added 1 blank before One, magazine page 10 (line 7).",
+      "Added 4 blanks before Colophon (line 10).",
+      "Took out 5 blanks at the end.",
+      "No faults in 8 pages.",
+    ])
+  })
+}
+
+test "--repair leaves the blanks after a closing insert in a plan with no faults" with scenarios {
+  plan = small_book(4, ["chapter One", "page 11", "insert Colophon", "blank", "blank"])
+  with_tool(() => {
+    expect repair(plan) == repaired(plan, ["No faults in 4 pages."])
+  })
+}
+
+test "--repair pads the end if a kept blank follows the colophon" with scenarios {
+  plan = small_book(8, ["chapter One", "page 11", "page 12", "insert Colophon", "blank keep"])
+  with_tool(() => {
+    expect repair(plan) == repaired(plan + "blank\n".repeat(4), [
+      "Added 4 blanks at the end.",
+      "No faults in 8 pages.",
+    ])
+  })
+}
+
+test "--repair pads the end if a magazine page follows the last insert" with scenarios {
+  one = "insert Title page\nchapter One\npage 20\npage 21\ninsert Sketch"
+  plan = small_book(4, [one, "chapter Two", "page 31", "blank"])
+  with_tool(() => {
+    expect repair(plan)
+      == repaired(plan + "blank\nblank\n", ["Added 2 blanks at the end.", "No faults in 8 pages."])
+  })
+}
+
+test "--repair puts a closing insert last, though it can mend no fault" with scenarios {
+  story = "chapter One\npage 11\n  box 40 0 20 20 Too high\npage 12"
+  with_tool(() => {
+    expect repair(small_book(4, [story, "insert Colophon", "blank"])) == repaired(
+      small_book(4, [story, "blank", "insert Colophon"]),
+      [
+        "Added 1 blank before Colophon (line 10).",
+        "Took out 1 blank at the end.",
+        "1 fault in 4 pages.",
+      ],
+      exit_code: 1,
+    )
+  })
+}
+
+test "--repair leaves a blank before the afterword, and moves one that has no line ending"
+    with scenarios {
+  start = "insert Title page\nchapter One\npage 20\n  spread right Duel\npage 21\n"
+    + "  spread left Duel\nblank\ninsert Afterword"
+  given = small_book(4, [start, "insert Colophon"]).replace("\n", "\r\n") + "blank"
+  best = small_book(4, [start, "blank", "blank", "insert Colophon"]).replace("\n", "\r\n")
+  with_tool(() => {
+    expect repair(given) == repaired(best, [
+      "Added 2 blanks before Colophon (line 14).",
+      "Took out 1 blank at the end.",
+      "No faults in 8 pages.",
+    ])
+  })
+}
+
 // The model tries every repair, so its books have to be short.
 type FewSteps = List<model.Step> where it.size <= 6
 

@@ -320,6 +320,38 @@ fn Book.rank(self, gaps: [Gap], counts: [Int]) -> List<Int> {
   faults + [book.sheets.size, changes, inside, displaced] + counts
 }
 
+fn Book.has_closing_insert(self) -> Bool {
+  written = @sheets.map(sheet => @lines[sheet.line - 1][..])
+  written.last_where(line => line != "blank") is some(line) and line.starts_with("insert")
+}
+
+// The books of this many pages that have no blank at the end. Any open gap may take the padding.
+fn Book.repairs_with_no_end_blanks(self, gaps: [Gap], pages: Int) -> List<List<Int>> {
+  var repairs = List<List<Int>>()
+  for counts in @allowed_repairs(gaps) {
+    start = counts[..counts.size - 1]
+    padding = pages - start.size - start.sum()
+    for at in 0..start.size {
+      if padding < 0 or gaps[at].is_closed() { continue }
+      repairs.push(
+        List.filled_by(start.size, i => start[i] + if i == at { padding } else { 0 }) + [0]
+      )
+    }
+  }
+
+  Set.of(repairs).keys()
+}
+
+// A closing insert goes last, unless that makes the book longer or its faults worse.
+fn Book.best_repair(self, gaps: [Gap]) -> List<Int> {
+  best = @allowed_repairs(gaps).min_by(counts => @rank(gaps, counts)) else panic("there's a repair")
+  if not @has_closing_insert() { return best }
+  pages = @with_blanks(gaps, best).sheets.size
+  closed =
+    @repairs_with_no_end_blanks(gaps, pages).min_by(counts => @rank(gaps, counts)) else return best
+  if @rank(gaps, closed)[..3] <= @rank(gaps, best)[..3] { closed } else { best }
+}
+
 fn Book.plan_with_blanks(self, gaps: [Gap], counts: [Int]) -> Text {
   var lines = @lines.map(line => "{line}\n")
   _ = lines[lines.size - 1].pop()  // The last line has no ending.
@@ -343,11 +375,7 @@ fn Book.plan_with_blanks(self, gaps: [Gap], counts: [Int]) -> Text {
 pub fn Book.repair(self) -> (Int, Text, Text) {
   if @sheets.is_empty() { return (2, "", "pageturn: the plan has no pages\n") }
   gaps = @gaps()
-  counts = if @outcome().0 == 0 {
-    gaps.map(gap => gap.blanks.size)
-  } else {
-    @allowed_repairs(gaps).min_by(counts => @rank(gaps, counts)) else panic("there's a repair")
-  }
+  counts = if @outcome().0 == 0 { gaps.map(gap => gap.blanks.size) } else { @best_repair(gaps) }
 
   var told = ""
   for at, gap in gaps {

@@ -12,6 +12,7 @@ pub spec data Tally {
   spoiled: Int,
   lost: Int,
   blanks: Int,
+  trails_off: Int,
   changes: Int,
   inside: Int,
   displaced: Int,
@@ -22,6 +23,7 @@ pub spec fn is_better(a: Tally, b: Tally) -> Bool {
   if a.spoiled != b.spoiled { return a.spoiled < b.spoiled }
   if a.lost != b.lost { return a.lost < b.lost }
   if a.blanks != b.blanks { return a.blanks < b.blanks }
+  if a.trails_off != b.trails_off { return a.trails_off < b.trails_off }
   if a.changes != b.changes { return a.changes < b.changes }
   if a.inside != b.inside { return a.inside < b.inside }
   a.displaced < b.displaced
@@ -33,6 +35,7 @@ pub spec fn sum_of(a: Tally, b: Tally) -> Tally {
     spoiled: a.spoiled + b.spoiled,
     lost: a.lost + b.lost,
     blanks: a.blanks + b.blanks,
+    trails_off: a.trails_off + b.trails_off,
     changes: a.changes + b.changes,
     inside: a.inside + b.inside,
     displaced: a.displaced + b.displaced,
@@ -54,6 +57,7 @@ pub spec fn tally_at(plan: Plan, gap: Gap, before: Int, blanks: Int) -> Tally {
       0
     },
     blanks,
+    trails_off: if gap.follows_closing_insert and blanks > 0 { 1 } else { 0 },
     changes: max(blanks - given, given - blanks),
     inside: if gap.is_inside_chapter { blanks } else { 0 },
     displaced: if next?.source is some(:magazine(original))
@@ -70,7 +74,16 @@ pub spec fn tally_from(plan: Plan, gaps: [Gap], repair: [Size], at: Int, before:
   decreases gaps.size - at
 
   if not (0 <= at < gaps.size == repair.size) {
-    return Tally { split: 0, spoiled: 0, lost: 0, blanks: 0, changes: 0, inside: 0, displaced: 0 }
+    return Tally {
+      split: 0,
+      spoiled: 0,
+      lost: 0,
+      blanks: 0,
+      trails_off: 0,
+      changes: 0,
+      inside: 0,
+      displaced: 0,
+    }
   }
 
   sum_of(

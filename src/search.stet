@@ -19,29 +19,37 @@ pub const max_multiple = 128
 // A number of blanks for a gap, and the best score that it allows from there to the book's end.
 data Choice { blanks: Size, score: Score }
 
-// Adding two or more here is never best. A pair of them can go to the end of the book instead,
-// which moves no page to the other side and makes no score worse.
-fn most_worth_trying(gap: Gap) -> Int {
-  gap.given_blanks() + if gap.story_runs_on { 0 } else { 1 }
+// Returns the last gap where more blanks count only as pages and changes. That's the end of the
+// book, unless it has a closing insert.
+fn find_spare_gap(gaps: [Gap]) -> Size {
+  gaps.find_last_where(gap => {
+    not (gap.follows_closing_insert or gap.is_inside_spread or gap.is_inside_chapter)
+  }) else panic("the gap before the first fixed page is such a gap")
 }
 
-// Returns the best choice at `gap` for each number of pages before it. `later` has those of the
-// next gap.
-fn choose(plan: Plan, gap: Gap, later: [Choice]) -> List<Choice> {
+// Adding two or more before the spare gap, or inside a chapter, is never best. A pair of them can
+// go to the spare gap instead, which moves no page to the other side and makes no score worse.
+// Anywhere else, a whole period of them can be left out.
+fn most_worth_trying(gap: Gap, is_before_spare_gap: Bool, period: Size) -> Size {
+  if gap.story_runs_on { return gap.given_blanks() }
+  gap.given_blanks() + if is_before_spare_gap or gap.is_inside_chapter { 1 } else { period }
+}
+
+// Returns the best choice of up to `most` blanks at `gap`, for each number of pages before it.
+// `later` has those of the next gap.
+fn choose(plan: Plan, gap: Gap, most: Size, later: [Choice]) -> List<Choice> {
   proved require gap.end < plan.pages.size
-  claim is_best_row(plan, gap, later, result)
+  claim is_best_row(plan, gap, most, later, result)
 
   on_right = page_score(plan.paper, plan.pages[gap.end], :right)
   on_left = page_score(plan.paper, plan.pages[gap.end], :left)
   var row = List<Choice>()
   for before in 0..later.size {
     invariant row.size == before
-    invariant every done, choice in row {
-      is_first_best(plan, gap, later, done, choice, most_tried(gap) + 1)
-    }
+    invariant every done, choice in row { is_first_best(plan, gap, later, done, choice, most + 1) }
 
     var best: Choice? = none
-    for blanks in 0..most_worth_trying(gap) + 1 {
+    for blanks in 0..most + 1 {
       invariant if best is some(so_far) {
         is_first_best(plan, gap, later, before, so_far, blanks)
       } else {
@@ -81,6 +89,7 @@ pub fn best_blanks(plan: Plan, gaps: [Gap]) -> List<Size> {
   if last == 0 { return [plan.multiple] }  // With no fixed pages, the book still needs one page.
 
   period = if plan.multiple % 2 == 0 { plan.multiple } else { 2 * plan.multiple }
+  spare = find_spare_gap(gaps)
   var choices = List.filled_by(period, before => choose_last(plan, gaps[last], before))
 
   // Only the proof keeps the scores of every gap, which would take eight times the memory.
@@ -88,17 +97,18 @@ pub fn best_blanks(plan: Plan, gaps: [Gap]) -> List<Size> {
   table[last] = choices.map(choice => choice.blanks)
   spec var rows = gaps.map(_ => choices)
   for at in reverse 0..last {
-    invariant is_solved(Solution { plan, gaps, period, rows }, at) and rows[at] == choices
+    invariant is_solved(Solution { plan, gaps, period, spare, rows }, at) and rows[at] == choices
     invariant table.size == gaps.size
       and every done in at..gaps.size { has_blanks_of(table[done], rows[done]) }
 
-    choices = choose(plan, gaps[at], choices)
+    most = most_worth_trying(gaps[at], at < spare, period)
+    choices = choose(plan, gaps[at], most, choices)
     table[at] = choices.map(choice => choice.blanks)
     spec rows = rows.with_item_at(at, choices)
   }
 
   var blanks = List<Size>(), before = 0
-  spec solution = Solution { plan, gaps, period, rows }
+  spec solution = Solution { plan, gaps, period, spare, rows }
   spec var path: [Int] = [0]
   for at, row in table {
     // This is what the lemma below needs of the loop.

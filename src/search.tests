@@ -51,6 +51,37 @@ test "a book of plain blanks keeps some pages" {
 }
 
 test "an odd multiple is met, and the sides are still right" {
-  expect best_for("insert A, surprise Y, insert B, surprise Z", multiple: 3) == [1, 1, 2]
+  expect best_for("insert A, surprise Y, insert B, surprise Z", multiple: 3) == [1, 3, 0]
   expect best_for("insert A, surprise Y", multiple: 127) == [1, 125]
+}
+
+test "padding goes directly before a closing insert, and blanks after it are moved there" {
+  expect best_for("page 1, insert Afterword, insert Colophon", multiple: 8) == [0, 0, 5, 0]
+  expect best_for("page 1, insert A, blank, blank", multiple: 4) == [0, 2, 0]
+  expect best_for("insert A", multiple: 128) == [127, 0]
+}
+
+test "a closing insert isn't put last if that loses a box, spoils a surprise or splits a spread" {
+  expect best_for("page 1, page 2, insert A, {lost_on_right}", multiple: 8) == [0, 0, 0, 5]
+  expect best_for("page 1, insert A, surprise Y", multiple: 5) == [0, 0, 3]
+  expect best_for("page 2, spread right X, insert A, spread left X", multiple: 8) == [1, 0, 5]
+}
+
+test "a closing insert isn't put last if that takes more pages" {
+  expect best_for("insert A, surprise Y", multiple: 3) == [1, 1]  // It could be page 6 of 6.
+}
+
+test "a closing insert goes last if it has as many faults there as anywhere" {
+  expect best_for("insert A, {lost_on_right}, box 108 50 20 30 Go!", multiple: 4) == [3, 0]
+}
+
+test "padding goes before a closing spread, and before the chapter that it's part of" {
+  spread = "spread right X, insert B, spread left X"
+  expect best_for("page 1, insert A, {spread}", multiple: 7) == [0, 4, 0, 0]
+  expect best_for("insert A, page 2, page 5, page 6, {spread}", multiple: 9) == [0, 4, 0, 0, 0, 0]
+}
+
+test "padding goes inside a closing spread that's split anyway" {
+  lines = "page 2, spread right X, page 3, spread left X, page 4, page 5, spread right Y"
+  expect best_for("{lines}, insert A, spread left Y", multiple: 12) == [1, 0, 0, 0, 6, 0]
 }

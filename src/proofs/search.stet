@@ -7,14 +7,11 @@ spec fn tally_of(score: Score) -> Tally {
     spoiled: score.spoiled_surprises,
     lost: score.lost_boxes,
     blanks: score.blanks,
+    trails_off: score.trails_off,
     changes: score.changes,
     inside: score.blanks_inside_chapters,
     displaced: score.displaced_pages,
   }
-}
-
-spec fn most_tried(gap: Gap) -> Int {
-  gap.end - gap.start + if gap.story_runs_on { 0 } else { 1 }
 }
 
 // The tally of leaving this many blanks in the gap, and then going on as `later` says.
@@ -42,10 +39,9 @@ spec fn is_first_best(
     }
 }
 
-spec fn is_best_row(plan: Plan, gap: Gap, later: [Choice], row: [Choice]) -> Bool {
-  row.size == later.size and every before, choice in row {
-    is_first_best(plan, gap, later, before, choice, most_tried(gap) + 1)
-  }
+spec fn is_best_row(plan: Plan, gap: Gap, most: Int, later: [Choice], row: [Choice]) -> Bool {
+  row.size == later.size
+    and every before, choice in row { is_first_best(plan, gap, later, before, choice, most + 1) }
 }
 
 spec fn ends_the_book(plan: Plan, gap: Gap, before: Int, choice: Choice) -> Bool {
@@ -55,11 +51,16 @@ spec fn ends_the_book(plan: Plan, gap: Gap, before: Int, choice: Choice) -> Bool
 }
 
 // A row of choices for each gap, with a column for each number of pages within one period.
-spec data Solution { plan: Plan, gaps: [Gap], period: Int, rows: [List<Choice>] }
+spec data Solution { plan: Plan, gaps: [Gap], period: Int, spare: Int, rows: [List<Choice>] }
+
+spec fn most_tried(gap: Gap, is_before_spare_gap: Bool, period: Int) -> Int {
+  added = if is_before_spare_gap or gap.is_inside_chapter { 1 } else { period }
+  gap.end - gap.start + if gap.story_runs_on { 0 } else { added }
+}
 
 // The rows have the best choices at each gap from `first` on.
 spec fn is_solved(solution: Solution, first: Int) -> Bool {
-  Solution { plan, gaps, period, rows } = solution
+  Solution { plan, gaps, period, spare, rows } = solution
   last = gaps.size - 1
   0 <= first < gaps.size == rows.size
     and (period > 0 and period % 2 == 0 and period % plan.multiple == 0)
@@ -69,7 +70,9 @@ spec fn is_solved(solution: Solution, first: Int) -> Bool {
     and gaps[last].end == plan.pages.size
     and (every at in first..gaps.size { rows[at].size == period })
     and (every before, choice in rows[last] { ends_the_book(plan, gaps[last], before, choice) })
-    and every at in first..last { is_best_row(plan, gaps[at], rows[at + 1], rows[at]) }
+    and every at in first..last {
+      is_best_row(plan, gaps[at], most_tried(gaps[at], at < spare, period), rows[at + 1], rows[at])
+    }
 }
 
 spec fn has_blanks_of(blanks: [Size], row: [Choice]) -> Bool {
@@ -148,10 +151,10 @@ proof fn is_unbeaten(
     tally_of(solution.rows[at][column].score),
   )
 
-  Solution { plan, gaps, period, rows } = solution
+  Solution { plan, gaps, period, spare, rows } = solution
   best = rows[at][column]
   if at < gaps.size - 1 {
-    excess = max(other[at] - most_tried(gaps[at]) + 1, 0) / 2 * 2
+    excess = max(other[at] - most_tried(gaps[at], at < spare, period) + 1, 0) / 2 * 2
     tried = other[at] - excess
     next = column + tried + 1
     same_side(plan, gaps[at], before, other[at], column, tried)
@@ -178,7 +181,7 @@ proof fn wins_every_tie(
   decreases repair.size - at
   claim wins_a_tie(repair, other, at)
 
-  Solution { plan, gaps, period, rows } = solution
+  Solution { plan, gaps, period, rows, .. } = solution
   if at < gaps.size - 1 and other[at] <= repair[at] {
     next = path[at] + other[at] + 1
     same_side(plan, gaps[at], before, other[at], path[at], other[at])
