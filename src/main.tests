@@ -595,6 +595,31 @@ test "a repair matches the best that a simple model finds" (
   })
 }
 
+type Opening = List<model.Step> where it.size <= 3
+type FewBlanks = Int where 0 <= it <= 3
+
+// Few generated books end with an insert that has to be on one side, so these are made to.
+test "a repair of a plan with a closing insert matches the model" (
+  opening: Opening,
+  marks: model.Marks,
+  blanks: FewBlanks,
+  multiple: model.Multiple,
+) with scenarios {
+  endings: List<List<model.Step>> = [
+    [:insert(marks)],
+    [:take_half(:duel, true), :insert_half(:duel, false)],
+    [:insert_half(:duel, true), :insert_half(:duel, false)],
+  ]
+
+  with_tool(() => {
+    for ending in endings {
+      book = model.gather(opening + ending + List.filled(blanks, model.Step.insert_blank), multiple)
+      outcome = repair(book.plan())
+      expect (outcome.exit_code, outcome.stdout, outcome.stderr) == book.repair()
+    }
+  })
+}
+
 fn without_plain_blanks(plan: Str) -> List<Str> { plan.lines().filter(line => line != "blank") }
 
 test "a repair changes only blanks, agrees with the checker and is final" (

@@ -17,6 +17,7 @@ pub type Step =
   | take_half(Name, is_right: Bool)
   | take_spread(Name)
   | insert(Marks)
+  | insert_half(Name, is_right: Bool)
   | insert_blank
   | keep_blank
 
@@ -88,6 +89,7 @@ pub fn gather(steps: [Step], multiple: Multiple) -> Book {
         book.take_page(edit magazine_page, (name, is_right))
       }
       :insert(marks) => book.add("insert Extra", none, none, marks)
+      :insert_half(name, is_right) => book.add("insert Extra", none, (name, is_right), Marks {})
       :insert_blank => book.add("blank", none, none, Marks {})
       :keep_blank => book.add("blank keep", none, none, Marks {})
     }

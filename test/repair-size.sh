@@ -31,3 +31,14 @@ expect_repair 5000 'No faults in 100,076 pages.'
 # The omnibus may have one second of processor time, which a busy machine doesn't change.
 omnibus 100 > given.plan
 (ulimit -t 1; "$PROGRAM" --repair given.plan > repaired.plan 2> told)
+
+# Here the closing insert is the left half of a spread, and the only chapter is 100,100 pages long.
+# So the padding has to go back past all of its gaps, and the search mustn't try it in each.
+awk 'BEGIN {
+  print "size 128 182\nbleed 3\nsafety 2\ngutter 10\nmultiple 127\nchapter One"
+  for (n = 1; n <= 100100; n++) print "page " 2 * n
+  print "spread right End\ninsert Colophon\nspread left End"
+}' > given.plan
+(ulimit -t 10; "$PROGRAM" --repair given.plan > repaired.plan 2> told)
+test "$(cat told)" = 'Added 102 blanks before One, magazine page 2 (line 7).
+No faults in 100,203 pages.'
