@@ -30,15 +30,15 @@ fn find_spare_gap(gaps: [Gap]) -> Size {
 // Adding two or more before the spare gap, or inside a chapter, is never best. A pair of them can
 // go to the spare gap instead, which moves no page to the other side and makes no score worse.
 // Anywhere else, a whole period of them can be left out.
-fn most_worth_trying(gap: Gap, is_before_spare_gap: Bool, period: Size) -> Size {
+fn most_worth_trying(gap: Gap, is_before_spare_gap: Bool, period: Size) -> Int {
   if gap.story_runs_on { return gap.given_blanks() }
   gap.given_blanks() + if is_before_spare_gap or gap.is_inside_chapter { 1 } else { period }
 }
 
 // Returns the best choice of up to `most` blanks at `gap`, for each number of pages before it.
 // `later` has those of the next gap.
-fn choose(plan: Plan, gap: Gap, most: Size, later: [Choice]) -> List<Choice> {
-  proved require gap.end < plan.pages.size
+fn choose(plan: Plan, gap: Gap, most: Int, later: [Choice]) -> List<Choice> {
+  proved require gap.end < plan.pages.size, 0 <= most <= gap.end + 2 * max_multiple
   claim is_best_row(plan, gap, most, later, result)
 
   on_right = page_score(plan.paper, plan.pages[gap.end], :right)

@@ -64,9 +64,6 @@ spec fn is_solved(solution: Solution, first: Int) -> Bool {
   last = gaps.size - 1
   0 <= first < gaps.size == rows.size
     and (period > 0 and period % 2 == 0 and period % plan.multiple == 0)
-    and not (gaps[last].story_runs_on
-      or gaps[last].is_inside_spread
-      or gaps[last].is_inside_chapter)
     and gaps[last].end == plan.pages.size
     and (every at in first..gaps.size { rows[at].size == period })
     and (every before, choice in rows[last] { ends_the_book(plan, gaps[last], before, choice) })
@@ -126,40 +123,36 @@ proof fn keeps_its_promise(solution: Solution, repair: [Size], path: [Int], at: 
   }
 }
 
-// The tally with `moved` more blanks at the end of the book, each counted as a change.
-spec fn with_moved(tally: Tally, moved: Int) -> Tally {
-  Tally { ..tally, blanks: tally.blanks + moved, changes: tally.changes + moved }
+// No gap but the last has more blanks than the search tries there.
+spec fn is_searched(solution: Solution, repair: [Size]) -> Bool {
+  Solution { gaps, period, spare, .. } = solution
+  repair.size == gaps.size
+    and every at in 0..gaps.size - 1 { repair[at] <= most_tried(gaps[at], at < spare, period) }
 }
 
-// No repair beats the solution. Where `other` has more blanks than the search tries, pairs of them
-// are moved to the end of the book, and `moved` counts those so far.
-proof fn is_unbeaten(
-  solution: Solution,
-  other: [Size],
-  at: Int,
-  before: Int,
-  column: Int,
-  moved: Int,
-) {
-  require is_solved(solution, 0), keeps_the_story_whole(solution.gaps, other)
+// No repair within the search's reach beats the solution.
+proof fn is_unbeaten(solution: Solution, other: [Size], at: Int, before: Int, column: Int) {
+  require is_solved(solution, 0), is_searched(solution, other)
   require 0 <= at < other.size, 0 <= column < solution.period, before >= 0, before % 2 == column % 2
-  require moved >= 0, moved % 2 == 0
-  require (column + moved + pages_from(other, at)) % solution.plan.multiple == 0
+  require (column + pages_from(other, at)) % solution.plan.multiple == 0
   decreases other.size - at
   claim not is_better(
-    with_moved(tally_from(solution.plan, solution.gaps, other, at, before), moved),
+    tally_from(solution.plan, solution.gaps, other, at, before),
     tally_of(solution.rows[at][column].score),
   )
 
-  Solution { plan, gaps, period, spare, rows } = solution
+  Solution { plan, gaps, period, rows, .. } = solution
   best = rows[at][column]
+  same_side(plan, gaps[at], before, other[at], column, other[at])
   if at < gaps.size - 1 {
-    excess = max(other[at] - most_tried(gaps[at], at < spare, period) + 1, 0) / 2 * 2
-    tried = other[at] - excess
-    next = column + tried + 1
-    same_side(plan, gaps[at], before, other[at], column, tried)
-    is_unbeaten(solution, other, at + 1, before + other[at] + 1, next % period, moved + excess)
-    prove not is_better(outcome(plan, gaps[at], rows[at + 1], column, tried), tally_of(best.score))
+    next = column + other[at] + 1
+    whole_periods_change_nothing(next, 0, period, 2)
+    whole_periods_change_nothing(next, pages_from(other, at + 1), period, plan.multiple)
+    is_unbeaten(solution, other, at + 1, before + other[at] + 1, next % period)
+    prove not is_better(
+      outcome(plan, gaps[at], rows[at + 1], column, other[at]),
+      tally_of(best.score),
+    )
   }
 }
 
@@ -173,7 +166,7 @@ proof fn wins_every_tie(
   before: Int,
 ) {
   require is_solved(solution, 0), follows(solution, repair, path)
-  require keeps_the_story_whole(solution.gaps, other)
+  require is_searched(solution, other)
   require 0 <= at < other.size == repair.size, before >= 0, before % 2 == path[at] % 2
   require (path[at] + pages_from(other, at)) % solution.plan.multiple == 0
   require tally_from(solution.plan, solution.gaps, other, at, before)
@@ -186,7 +179,7 @@ proof fn wins_every_tie(
     next = path[at] + other[at] + 1
     same_side(plan, gaps[at], before, other[at], path[at], other[at])
     whole_periods_change_nothing(next, 0, period, 2)
-    is_unbeaten(solution, other, at + 1, before + other[at] + 1, next % period, 0)
+    is_unbeaten(solution, other, at + 1, before + other[at] + 1, next % period)
     prove not is_better(
       tally_of(rows[at][path[at]].score),
       outcome(plan, gaps[at], rows[at + 1], path[at], other[at]),
@@ -196,9 +189,143 @@ proof fn wins_every_tie(
   }
 }
 
+// `more` differs from `fewer` only in having an even number of blanks more in gap `changed`.
+spec fn has_pairs_added(gaps: [Gap], fewer: [Size], more: [Size], changed: Int) -> Bool {
+  0 <= changed < gaps.size == fewer.size
+    and fewer.size == more.size
+    and (every at in 0..gaps.size { at == changed or more[at] == fewer[at] })
+    and more[changed] >= fewer[changed]
+    and (more[changed] - fewer[changed]) % 2 == 0
+    and not gaps[changed].follows_closing_insert
+}
+
+// The tally once `gap` goes from `fewer` blanks to `more`, but for any spread that this splits.
+spec fn with_pairs(tally: Tally, gap: Gap, fewer: Int, more: Int) -> Tally {
+  given = gap.end - gap.start
+  Tally {
+    ..tally,
+    blanks: tally.blanks + more - fewer,
+    changes: tally.changes + max(more - given, given - more) - max(fewer - given, given - fewer),
+    inside: tally.inside + if gap.is_inside_chapter { more - fewer } else { 0 },
+  }
+}
+
+// Pairs of blanks move no page to the other side. `shift` counts those before gap `at`.
+proof fn pairs_keep_the_sides(
+  plan: Plan,
+  gaps: [Gap],
+  fewer: [Size],
+  more: [Size],
+  changed: Int,
+  at: Int,
+  before: Int,
+  shift: Int,
+) {
+  require has_pairs_added(gaps, fewer, more, changed)
+  require 0 <= at <= gaps.size, before >= 0, shift >= 0, shift % 2 == 0
+  decreases gaps.size - at
+
+  spec was = tally_from(plan, gaps, fewer, at, before)
+  spec now = tally_from(plan, gaps, more, at, before + shift)
+  claim now.split == was.split or (now.split > was.split and gaps[changed].is_inside_spread)
+  claim Tally { ..now, split: was.split }
+    == if at > changed {
+      was
+    } else {
+      with_pairs(was, gaps[changed], fewer[changed], more[changed])
+    }
+
+  claim pages_from(more, at)
+    == pages_from(fewer, at) + if at > changed { 0 } else { more[changed] - fewer[changed] }
+
+  if at < gaps.size {
+    same_side(plan, gaps[at], before, fewer[at], before + shift, more[at])
+    next = before + fewer[at] + 1
+    pairs_keep_the_sides(
+      plan,
+      gaps,
+      fewer,
+      more,
+      changed,
+      at + 1,
+      next,
+      shift + more[at] - fewer[at],
+    )
+  }
+}
+
+proof fn pages_cover_each_gap(repair: [Size], gap: Int, at: Int) {
+  require 0 <= at <= gap < repair.size
+  decreases gap - at
+  claim pages_from(repair, at) >= repair[gap]
+
+  if at < gap { pages_cover_each_gap(repair, gap, at + 1) }
+}
+
+// A repair that wins a tie with `fewer` wins it with `more`, which first differs at gap `changed`.
+proof fn wins_with_more(repair: [Size], fewer: [Size], more: [Size], changed: Int, at: Int) {
+  require 0 <= at <= changed < repair.size == fewer.size, fewer.size == more.size
+  require fewer[changed] < more[changed],
+    every earlier in 0..changed { fewer[earlier] == more[earlier] }
+  decreases changed - at
+  claim if wins_a_tie(repair, fewer, at) { wins_a_tie(repair, more, at) }
+
+  if at < changed { wins_with_more(repair, fewer, more, changed, at + 1) }
+}
+
+// Gap `spare` is open, and blanks cost no more there than in any other. Only the last gap follows a
+// closing insert.
+spec fn is_spare(gaps: [Gap], spare: Int) -> Bool {
+  0 <= spare < gaps.size
+    and not (gaps[spare].story_runs_on or gaps[spare].follows_closing_insert)
+    and not (gaps[spare].is_inside_spread or gaps[spare].is_inside_chapter)
+    and every at in 0..gaps.size - 1 { not gaps[at].follows_closing_insert }
+}
+
+// A repair that's out of the search's reach loses to one that's nearer to it, which has a pair of
+// blanks moved to the spare gap, or else a whole period of them left out.
+proof fn is_preferred_to_any(solution: Solution, repair: [Size], path: [Int], other: [Size]) {
+  require is_solved(solution, 0), follows(solution, repair, path)
+  require repair.size == solution.gaps.size > 1, is_spare(solution.gaps, solution.spare)
+  require is_allowed(solution.plan, solution.gaps, other)
+  require solution.gaps[solution.spare].end + solution.period + 2 <= 1 << 56
+  decreases 2 * pages_from(other, 0) - other[solution.spare]
+  claim is_preferred(solution.plan, solution.gaps, repair, other)
+
+  Solution { plan, gaps, period, spare, .. } = solution
+  pages_cover_each_gap(other, spare, 0)
+
+  // The spare gap is cut down first, so that it has room for a pair.
+  beyond = ([spare] + range_list(0, gaps.size - 1)).first_where(
+    at => other[at] > most_tried(gaps[at], at < spare, period)
+  )
+  if beyond is some(at) {
+    is_moved = at < spare or gaps[at].is_inside_chapter
+    fewer = other.with_item_at(at, other[at] - if is_moved { 2 } else { period })
+    pairs_keep_the_sides(plan, gaps, fewer, other, at, 0, 0, 0)
+    if is_moved {
+      moved = fewer.with_item_at(spare, fewer[spare] + 2)
+      pairs_keep_the_sides(plan, gaps, fewer, moved, spare, 0, 0, 0)
+      pages_cover_each_gap(moved, spare, 0)
+      is_preferred_to_any(solution, repair, path, moved)
+      if at < spare { wins_with_more(repair, moved, other, at, 0) }
+    } else {
+      pages_cover_each_gap(fewer, spare, 0)
+      is_preferred_to_any(solution, repair, path, fewer)
+    }
+  } else {
+    keeps_its_promise(solution, repair, path, 0, 0)
+    is_unbeaten(solution, other, 0, 0, 0)
+    if tally_from(plan, gaps, other, 0, 0) == tally_from(plan, gaps, repair, 0, 0) {
+      wins_every_tie(solution, repair, path, other, 0, 0)
+    }
+  }
+}
+
 proof fn following_it_is_best(solution: Solution, repair: [Size], path: [Int]) {
   require is_solved(solution, 0), follows(solution, repair, path)
-  require repair.size == solution.gaps.size > 1
+  require repair.size == solution.gaps.size > 1, is_spare(solution.gaps, solution.spare)
+  require lists_gaps(solution.gaps, solution.plan.pages), solution.period <= 2 * max_multiple
   claim is_best(solution.plan, solution.gaps, repair)
 
   Solution { plan, gaps, .. } = solution
@@ -207,9 +334,6 @@ proof fn following_it_is_best(solution: Solution, repair: [Size], path: [Int]) {
   prove every other: List<Size> {
     if is_allowed(plan, gaps, other) { is_preferred(plan, gaps, repair, other) }
   } by {
-    is_unbeaten(solution, other, 0, 0, 0, 0)
-    if tally_from(plan, gaps, other, 0, 0) == tally_from(plan, gaps, repair, 0, 0) {
-      wins_every_tie(solution, repair, path, other, 0, 0)
-    }
+    is_preferred_to_any(solution, repair, path, other)
   }
 }
