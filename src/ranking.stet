@@ -1,7 +1,9 @@
 // Which repairs are allowed and which is best, for the search's claims. A repair is given as the
 // number of blanks in each gap.
+part proofs/ranking
+
 import ./binding { Side, is_first_after_turn }
-import ./gaps { Gap }
+import ./gaps { Gap, lists_gaps }
 import ./paper { is_wholly_readable }
 import ./plan { Plan }
 
