@@ -116,7 +116,6 @@ pub fn find_gaps(pages: [Page]) -> List<Gap> {
       start == 0
     }
 
-    invariant every at in 1..gaps.size { gaps[at].start == gaps[at - 1].end + 1 }
     invariant every gap in gaps { is_gap(pages, gap) }
 
     // `chapter_end` is the furthest page of any chapter that has begun.

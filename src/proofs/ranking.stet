@@ -42,7 +42,6 @@ pub proof fn the_ending_costs_nothing(
   claim has_same_faults_and_length(plan, gaps, best, plain)
   claim if not has_closing_insert(plan) or best[best.size - 1] > 0 { best == plain }
 
-  last_gap_tells_of_closing_insert(plan, gaps)
   tally_tells_length_and_ending(plan, gaps, best, 0, 0)
   tally_tells_length_and_ending(plan, gaps, plain, 0, 0)
   ties_have_one_winner(best, plain, 0)
@@ -59,14 +58,8 @@ pub proof fn the_closing_insert_goes_last(
   require is_allowed(plan, gaps, other), has_same_faults_and_length(plan, gaps, best, other)
   claim if other[other.size - 1] == 0 { best[best.size - 1] == 0 }
 
-  last_gap_tells_of_closing_insert(plan, gaps)
   tally_tells_length_and_ending(plan, gaps, best, 0, 0)
   tally_tells_length_and_ending(plan, gaps, other, 0, 0)
-}
-
-proof fn last_gap_tells_of_closing_insert(plan: Plan, gaps: [Gap]) {
-  require lists_gaps(gaps, plan.pages)
-  claim gaps[gaps.size - 1].follows_closing_insert == has_closing_insert(plan)
 }
 
 proof fn tally_tells_length_and_ending(

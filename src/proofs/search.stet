@@ -143,11 +143,9 @@ proof fn is_unbeaten(solution: Solution, other: [Size], at: Int, before: Int, co
 
   Solution { plan, gaps, period, rows, .. } = solution
   best = rows[at][column]
-  same_side(plan, gaps[at], before, other[at], column, other[at])
   if at < gaps.size - 1 {
     next = column + other[at] + 1
     whole_periods_change_nothing(next, 0, period, 2)
-    whole_periods_change_nothing(next, pages_from(other, at + 1), period, plan.multiple)
     is_unbeaten(solution, other, at + 1, before + other[at] + 1, next % period)
     prove not is_better(
       outcome(plan, gaps[at], rows[at + 1], column, other[at]),
@@ -306,11 +304,9 @@ proof fn is_preferred_to_any(solution: Solution, repair: [Size], path: [Int], ot
     if is_moved {
       moved = fewer.with_item_at(spare, fewer[spare] + 2)
       pairs_keep_the_sides(plan, gaps, fewer, moved, spare, 0, 0, 0)
-      pages_cover_each_gap(moved, spare, 0)
       is_preferred_to_any(solution, repair, path, moved)
       if at < spare { wins_with_more(repair, moved, other, at, 0) }
     } else {
-      pages_cover_each_gap(fewer, spare, 0)
       is_preferred_to_any(solution, repair, path, fewer)
     }
   } else {
