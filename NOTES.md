@@ -15,7 +15,7 @@
 8. A repair changes only plain blanks, and adds none where the story runs on. Every other page keeps its order and its marks.
 9. If any allowed repair has no faults, the printed plan has none. For a plan with faults, no allowed repair is better by the order in README.md.
 10. Checking the printed plan gives the same closing line and exit code as the repair gave, and repairing it again changes nothing.
-11. Ending with a closing insert never makes a repaired book longer. A plan with no closing insert is repaired by the rest of the order alone.
+11. Ending with a closing insert never makes a repaired book longer. A plan with no closing insert is repaired by README.md's order without its item on closing inserts.
 
 ## Other rules that a user would notice
 - Lettering that exactly touches a limit passes. A box that lies off the artwork is a fault, not a mistake in the plan.
