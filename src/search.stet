@@ -44,6 +44,7 @@ fn choose(plan: Plan, gap: Gap, most: Int, later: [Choice]) -> List<Choice> {
   on_right = page_score(plan.paper, plan.pages[gap.end], :right)
   on_left = page_score(plan.paper, plan.pages[gap.end], :left)
   var row = List<Choice>()
+  row.reserve(later.size)
   for before in 0..later.size {
     invariant row.size == before
     invariant every done, choice in row { is_first_best(plan, gap, later, done, choice, most + 1) }
