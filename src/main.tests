@@ -498,6 +498,43 @@ test "--repair refuses --layout, a multiple above 128 and a plan that can't be r
   })
 }
 
+fn unmendable(name: Str, line: Int) -> CommandResult {
+  refused(
+    "line {line}: blanks can't mend the spread `{name}`. "
+      + "--repair needs its right half and then its left, with only plain blanks between them"
+  )
+}
+
+test "--repair refuses a spread whose name is mistyped, which a check still reports"
+    with scenarios {
+  pages = "page 2\nspread right Wave\npage 3\nspread left Wave # redrawn"
+  plan = small_book(2, ["blank", "chapter A", pages, "blank"])
+  with_tool(() => {
+    expect repair(plan) == unmendable("Wave", line: 8)
+    expect run_command("", input: plan) == faulted([
+      "Split spreads",
+      `  "Wave": the left half is missing. The right is on page 2 (line 8).`,
+      `  "Wave # redrawn": the right half is missing. The left is on page 3 (line 10).`,
+      "",
+      "2 faults in 4 pages.",
+    ])
+  })
+}
+
+test "--repair names the first spread that blanks can't mend, by its first half's page"
+    with scenarios {
+  start = "insert Title\nchapter A"
+  duel =
+    "page 2\nspread right Duel\n{each("insert Sketch", "blank keep")}\npage 3\nspread left Duel"
+  fall = "page 4\nspread left Fall\npage 5\nspread right Fall"
+  with_tool(() => {
+    expect repair(small_book(4, [start, duel, fall])) == unmendable("Duel", line: 8)
+    expect repair(small_book(4, [start, fall, duel])) == unmendable("Fall", line: 8)
+    expect repair(small_book(4, [start, right_half, "{left_half}\n{right_half}\u{200b}"]))
+      == unmendable("Storm<U+200B>", line: 12)
+  })
+}
+
 test "--repair puts the padding between an afterword and a colophon" with scenarios {
   start = "insert Title page\nchapter One\npage 40\npage 41\ninsert Afterword\n"
     + "  box 40 40 20 20 Thank you!"
