@@ -86,6 +86,33 @@ pub spec fn lists_gaps(gaps: [Gap], pages: [Page]) -> Bool {
     and every gap in gaps { is_gap(pages, gap) }
 }
 
+// These are the right and left halves of one spread, with only plain blanks between them.
+spec fn are_neighboring_halves(pages: [Page], right: Int, left: Int) -> Bool {
+  0 <= right < left < pages.size
+    and pages[right].source is not :blank
+    and pages[left].source is not :blank
+    and (every between in right + 1..left { pages[between].source is :blank })
+    and pages[right].half is some(first)
+    and pages[left].half is some(second)
+    and (first.side, second.side) == (:right, :left)
+    and first.spread == second.spread
+}
+
+// This fixed page has half of a spread, and no choice of blanks brings it to face the other half.
+spec fn is_unmendable(pages: [Page], index: Int) -> Bool {
+  0 <= index < pages.size
+    and pages[index].source is not :blank
+    and pages[index].half is not none
+    and every other in 0..pages.size {
+      not are_neighboring_halves(pages, index, other)
+        and not are_neighboring_halves(pages, other, index)
+    }
+}
+
+pub spec fn has_unmendable_spread(pages: [Page]) -> Bool {
+  any index in 0..pages.size { is_unmendable(pages, index) }
+}
+
 // Returns the index of the last magazine page under each `chapter` line.
 fn chapter_ends(pages: [Page]) -> Map<Int, Size> {
   claim every line, end in result { chapter_at(pages, end) == line }

@@ -8,6 +8,7 @@ import cli
 import io
 import system
 import ./findings { Findings, examine }
+import ./gaps { has_unmendable_spread }
 import ./layout
 import ./plan { Plan, has_each_half_once }
 import ./reader { Mistake, read_plan }
@@ -52,8 +53,9 @@ fn print_repair(text: Str, plan: Plan) -> u8 {
   proved require has_each_half_once(plan.pages)
 
   // The exit code is that of checking what was printed.
-  claim (io.with_stdout never called) == (plan.multiple > 128)
-  claim if plan.multiple > 128 { result == 2 }
+  spec is_refused = plan.multiple > 128 or has_unmendable_spread(plan.pages)
+  claim (io.with_stdout never called) == is_refused
+  claim if is_refused { result == 2 }
   claim if io.with_stdout failed _ { result == 3 }
   claim if io.with_stdout returned _ { result <= 1 }
 

@@ -618,6 +618,20 @@ test "--repair leaves a blank before the afterword, and moves one that has no li
   })
 }
 
+test "--repair refuses just the books with a spread that blanks can't mend, and names the first" (
+  steps: List<model.Step>,
+  multiple: model.Multiple,
+) with scenarios {
+  book = model.gather(steps + [:insert_blank], multiple)
+  with_tool(() => {
+    if book.first_unmendable_half() is some((name, line)) {
+      expect repair(book.plan()) == unmendable(name.name, line)
+    } else {
+      expect repair(book.plan()).exit_code <= 1
+    }
+  })
+}
+
 // The model tries every repair, so its books have to be short.
 type FewSteps = List<model.Step> where it.size <= 6
 
@@ -625,7 +639,7 @@ test "a repair matches the best that a simple model finds" (
   steps: FewSteps,
   multiple: model.Multiple,
 ) with scenarios {
-  book = model.gather(steps, multiple)
+  book = model.gather_mendable(steps, multiple)
   with_tool(() => {
     outcome = repair(book.plan())
     expect (outcome.exit_code, outcome.stdout, outcome.stderr) == book.repair()
@@ -650,7 +664,8 @@ test "a repair of a plan with a closing insert matches the model" (
 
   with_tool(() => {
     for ending in endings {
-      book = model.gather(opening + ending + List.filled(blanks, model.Step.insert_blank), multiple)
+      steps = opening + ending + List.filled(blanks, model.Step.insert_blank)
+      book = model.gather_mendable(steps, multiple)
       outcome = repair(book.plan())
       expect (outcome.exit_code, outcome.stdout, outcome.stderr) == book.repair()
     }
@@ -663,7 +678,7 @@ test "a repair changes only blanks, agrees with the checker and is final" (
   steps: List<model.Step>,
   multiple: model.Multiple,
 ) with scenarios {
-  plan = model.gather(steps + [:insert_blank], multiple).plan()
+  plan = model.gather_mendable(steps + [:insert_blank], multiple).plan()
   with_tool(() => {
     outcome = repair(plan)
     expect without_plain_blanks(outcome.stdout) == without_plain_blanks(plan)

@@ -33,7 +33,13 @@ data Sheet {
   origin: (Int, Int)? = none,  // the chapter and the magazine's number
 }
 
-pub type Book { lines: List<Text>, multiple: Multiple, chapter: Int = 1, sheets: List<Sheet> = [] }
+pub type Book {
+  lines: List<Text>,
+  multiple: Multiple,
+  chapter: Int = 1,
+  sheets: List<Sheet> = [],
+  unmarked: List<Name> = [],  // the spreads whose halves become ordinary pages
+}
 
 fn hand(is_right: Bool) -> Str {
   if is_right { "right" } else { "left" }
@@ -52,7 +58,8 @@ fn Book.page_of(self, half: (Name, Bool)) -> Int? {
 
 fn Book.add(edit self, line: Str, was_right: Bool?, half: (Name, Bool)?, marks: Marks) {
   // A plan that gives a half twice is refused, so a repeat becomes an ordinary page.
-  new_half = if half is some(given) and @page_of(given) is none { half } else { none }
+  is_new = half is some(given) and @page_of(given) is none and not @unmarked.has(given.0)
+  new_half = if is_new { half } else { none }
   @lines.push(line)
   title: Text = if was_right is none {
     line.trim_prefix("insert ").trim_suffix(" keep")
@@ -72,8 +79,9 @@ fn Book.take_page(edit self, edit number: Int, half: (Name, Bool)?, marks: Marks
   @sheets[@sheets.size - 1].origin = (@chapter, number)
 }
 
-pub fn gather(steps: [Step], multiple: Multiple) -> Book {
-  var book = Book { lines: printer.map(line => Text(line)) + ["multiple {multiple}"], multiple }
+pub fn gather(steps: [Step], multiple: Multiple, unmarked: [Name] = []) -> Book {
+  lines = printer.map(line => Text(line)) + ["multiple {multiple}"]
+  var book = Book { lines, multiple, unmarked }
   var magazine_page = 0
   for step in steps {
     match step {
@@ -254,8 +262,28 @@ pub fn Book.outcome(self) -> (Int, Text) {
 // The lines of a gap's plain blanks, and the fixed pages that come before and after it.
 data Gap { blanks: List<Int> = [], earlier: List<Sheet> = [], later: List<Sheet> }
 
+fn Book.fixed(self) -> List<Sheet> { @sheets.filter(sheet => @lines[sheet.line - 1] != "blank") }
+
+// Returns each half of a spread that --repair refuses, as its name and its page's line.
+fn Book.unmendable_halves(self) -> List<(Name, Int)> {
+  halves = @fixed().map(sheet => sheet.half)
+  @sheets.filter_map(sheet => {
+    (name, _) = try sheet.half
+    is_mendable =
+      halves.find((name, true)) is some(right) and halves.find((name, false)) == right + 1
+    if is_mendable { none } else { (name, sheet.line) }
+  })
+}
+
+pub fn Book.first_unmendable_half(self) -> (Name, Int)? { @unmendable_halves().first() }
+
+// Gathers a book with only the spreads that --repair accepts.
+pub fn gather_mendable(steps: [Step], multiple: Multiple) -> Book {
+  gather(steps, multiple, unmarked: gather(steps, multiple).unmendable_halves().map(half => half.0))
+}
+
 fn Book.gaps(self) -> List<Gap> {
-  fixed = @sheets.filter(sheet => @lines[sheet.line - 1] != "blank")
+  fixed = @fixed()
   var gaps = List.filled_by(fixed.size + 1, at => Gap { earlier: fixed[..at], later: fixed[at..] })
   for sheet in @sheets {
     if not fixed.has(sheet) {
@@ -373,7 +401,8 @@ fn Book.plan_with_blanks(self, gaps: [Gap], counts: [Int]) -> Text {
   lines.join("")
 }
 
-// Returns the exit code, standard output and standard error that --repair should give.
+// Returns the exit code, standard output and standard error that --repair should give, for a book
+// whose spreads it accepts.
 pub fn Book.repair(self) -> (Int, Text, Text) {
   if @sheets.is_empty() { return (2, "", "pageturn: the plan has no pages\n") }
   gaps = @gaps()

@@ -1,6 +1,6 @@
 // Decides what `--repair` changes.
 import ./findings { examine }
-import ./gaps { Change, Gap, find_gaps, lists_gaps }
+import ./gaps { Change, Gap, find_gaps, has_unmendable_spread, lists_gaps }
 import ./plan { Plan, has_each_half_once }
 import ./ranking { is_best }
 import ./reader { Mistake }
@@ -18,7 +18,7 @@ spec fn lists_changes(changes: [Change], gaps: [Gap], repair: [Size]) -> Bool {
 // Returns the changes of the best repair, in book order.
 pub fn best_changes(plan: Plan) -> List<Change> {
   proved require has_each_half_once(plan.pages)
-  claim fails == (plan.multiple > 128)
+  claim fails == (plan.multiple > 128 or has_unmendable_spread(plan.pages))
   claim if succeeds and examine(plan).fault_count() == 0 { result.is_empty() }
   claim if succeeds and examine(plan).fault_count() > 0 {
     found = find_gaps(plan.pages)
