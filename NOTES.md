@@ -13,9 +13,10 @@
 6. Nothing that's sound is reported as a fault.
 7. A plan with a line that can't be understood is refused, and never passed with that line skipped. Each page and mark of an accepted plan reaches the check, on the page that it was written under.
 8. A repair changes only plain blanks, and adds none where the story runs on. Every other page keeps its order and its marks.
-9. If any allowed repair has no faults, the printed plan has none. For a plan with faults, no allowed repair is better by the order in README.md.
+9. If any allowed repair has no faults, the printed plan has none. For a plan with faults that `--repair` accepts, no allowed repair is better by the order in README.md.
 10. Checking the printed plan gives the same closing line and exit code as the repair gave, and repairing it again changes nothing.
 11. Ending with a closing insert never makes a repaired book longer. A plan with no closing insert is repaired by README.md's order without its item on closing inserts.
+12. `--repair` accepts a plan only if every spread has both halves, and the next fixed page after its right half is its left half. A check has no such limit.
 
 ## Other rules that a user would notice
 - Lettering that exactly touches a limit passes. A box that lies off the artwork is a fault, not a mistake in the plan.
@@ -33,7 +34,8 @@
 - Two `chapter` lines are two chapters to a repair, even with the same title.
 - Any `insert` that's the last fixed page is a closing insert, even a title page that's the plan's only page.
 - A repair that leaves blanks after a closing insert doesn't say why.
-- `--repair` refuses a `multiple` above 128 even in a plan with no faults.
+- `--repair` refuses a `multiple` above 128 even in a plan with no faults, and tells of that before a spread that blanks can't mend.
+- A spread's first half is the one that's listed first, even if that's its left half.
 - A last line that has to be given an ending gets the first line's.
 - A repaired plan keeps any control characters that it was given. The lines on standard error replace them, as a report does.
 - If the repaired plan can't be written, no change and no closing line is told.

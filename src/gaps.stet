@@ -89,8 +89,6 @@ pub spec fn lists_gaps(gaps: [Gap], pages: [Page]) -> Bool {
 // These are the right and left halves of one spread, with only plain blanks between them.
 spec fn are_neighboring_halves(pages: [Page], right: Int, left: Int) -> Bool {
   0 <= right < left < pages.size
-    and pages[right].source is not :blank
-    and pages[left].source is not :blank
     and (every between in right + 1..left { pages[between].source is :blank })
     and pages[right].half is some(first)
     and pages[left].half is some(second)
@@ -98,15 +96,12 @@ spec fn are_neighboring_halves(pages: [Page], right: Int, left: Int) -> Bool {
     and first.spread == second.spread
 }
 
-// This fixed page has half of a spread, and no choice of blanks brings it to face the other half.
+// This page has half of a spread, and no choice of blanks brings it to face the other half.
 spec fn is_unmendable(pages: [Page], index: Int) -> Bool {
-  0 <= index < pages.size
-    and pages[index].source is not :blank
-    and pages[index].half is not none
-    and every other in 0..pages.size {
-      not are_neighboring_halves(pages, index, other)
-        and not are_neighboring_halves(pages, other, index)
-    }
+  0 <= index < pages.size and pages[index].half is not none and every other in 0..pages.size {
+    not are_neighboring_halves(pages, index, other)
+      and not are_neighboring_halves(pages, other, index)
+  }
 }
 
 pub spec fn has_unmendable_spread(pages: [Page]) -> Bool {
@@ -176,4 +171,23 @@ pub fn find_gaps(pages: [Page]) -> List<Gap> {
   follows_closing_insert = start > 0 and pages[start - 1].source is :insert(_)
   gaps.push(Gap { start, end: pages.size, follows_closing_insert })
   gaps
+}
+
+// Returns the index of the first page whose half of a spread can't be made to face the other half.
+pub fn first_unmendable_half(pages: [Page], gaps: [Gap]) -> Size? {
+  proved require lists_gaps(gaps, pages)
+  claim (result is not none) == has_unmendable_spread(pages)
+  claim if result is some(index) {
+    is_unmendable(pages, index) and every earlier in 0..index { not is_unmendable(pages, earlier) }
+  }
+
+  for at in 0..gaps.size - 1 {
+    invariant every earlier in 0..gaps[at].start { not is_unmendable(pages, earlier) }
+
+    index = gaps[at].end
+    is_paired = gaps[at].is_inside_spread or gaps[at + 1].is_inside_spread
+    if pages[index].half is not none and not is_paired { return index }
+  }
+
+  none
 }

@@ -13,7 +13,7 @@ pub data Page {
   half: Half? = none,
   surprise: Text? = none,
   boxes: List<LetteringBox> = [],
-}
+} where half is none or source is not :blank
 
 // A `kept_blank` differs from a `blank` only in that a repair may not take it out.
 pub type Source = magazine(Original) | insert(title: Text) | blank | kept_blank

@@ -7,8 +7,8 @@ import ./gaps { Gap, lists_gaps }
 import ./paper { is_wholly_readable }
 import ./plan { Plan }
 
-// What counts against a repair, most serious first. Spreads that every repair splits are left out,
-// and so are the fixed pages, of which every repair has as many.
+// What counts against a repair, most serious first. The fixed pages are left out, since every
+// repair has as many.
 pub spec data Tally {
   split: Int,
   spoiled: Int,

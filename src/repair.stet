@@ -1,7 +1,7 @@
 // Decides what `--repair` changes.
 import ./findings { examine }
-import ./gaps { Change, Gap, find_gaps, has_unmendable_spread, lists_gaps }
-import ./plan { Plan, has_each_half_once }
+import ./gaps { Change, Gap, find_gaps, first_unmendable_half, has_unmendable_spread, lists_gaps }
+import ./plan { Page, Plan, has_each_half_once }
 import ./ranking { is_best }
 import ./reader { Mistake }
 import ./search { best_blanks, max_multiple }
@@ -13,6 +13,15 @@ spec fn lists_changes(changes: [Change], gaps: [Gap], repair: [Size]) -> Bool {
       == range_list(0, gaps.size)
         .filter(at => repair[at] != gaps[at].end - gaps[at].start)
         .map(at => Change { gap: gaps[at], blanks: repair[at] })
+}
+
+fn unmendable_spread(page: Page) -> Mistake {
+  half = page.half else panic("an unmendable page has half of a spread")
+  Mistake {
+    line: page.line,
+    message: "blanks can't mend the spread `{half.spread}`. "
+      + "--repair needs its right half and then its left, with only plain blanks between them",
+  }
 }
 
 // Returns the changes of the best repair, in book order.
@@ -35,6 +44,12 @@ pub fn best_changes(plan: Plan) -> List<Change> {
 
   if examine(plan).fault_count() == 0 { return [] }
   gaps = find_gaps(plan.pages)
+
+  // Such a half may belong to a picture that's whole, which the search wouldn't know to keep so.
+  if first_unmendable_half(plan.pages, gaps) is some(index) {
+    fail unmendable_spread(plan.pages[index])
+  }
+
   blanks = best_blanks(plan, gaps)
   var changes = List<Change>()
   for at, gap in gaps {
