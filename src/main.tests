@@ -562,6 +562,23 @@ test "--repair moves the blanks after a closing insert, and tells of two changes
   })
 }
 
+test "--repair leaves one blank after a closing insert that has to be on the left" with scenarios {
+  story = "insert Title\nchapter A\npage 2\npage 3"
+  (name, ending, padding) = each(
+    ("Colophon", "box 8 30 20 10 Printed in Japan", 11),
+    ("Map, east", "spread right Map\ninsert Map, west\nspread left Map", 10),
+  )
+
+  best = small_book(16, [story, "blank\n".repeat(padding) + "insert {name}", ending, "blank"])
+  with_tool(() => {
+    expect repair(small_book(16, [story, "insert {name}", ending])) == repaired(best, [
+      "Added {padding} blanks before {name} (line 10).",
+      "Added 1 blank at the end.",
+      "No faults in 16 pages.",
+    ])
+  })
+}
+
 test "--repair leaves the blanks after a closing insert in a plan with no faults" with scenarios {
   plan = small_book(4, ["chapter One", "page 11", "insert Colophon", "blank", "blank"])
   with_tool(() => {
