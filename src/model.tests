@@ -347,7 +347,8 @@ fn Book.rank(self, gaps: [Gap], counts: [Int]) -> List<Int> {
   }
 
   faults: List<Int> = [book.spreads().size, book.surprises().size, book.lettering().size]
-  faults + [book.sheets.size, changes, inside, displaced] + counts
+  trailing = if @has_closing_insert() { counts[counts.size - 1] } else { 0 }
+  faults + [book.sheets.size, trailing, changes, inside, displaced] + counts
 }
 
 fn Book.has_closing_insert(self) -> Bool {
@@ -355,31 +356,33 @@ fn Book.has_closing_insert(self) -> Bool {
   written.last_where(line => line != "blank") is some(line) and line.starts_with("insert")
 }
 
-// The books of this many pages that have no blank at the end. Any open gap may take the padding.
-fn Book.repairs_with_no_end_blanks(self, gaps: [Gap], pages: Int) -> List<List<Int>> {
-  var repairs = List<List<Int>>()
+// The books of this many pages, where any open gap may take any share of the padding from the end.
+fn Book.repairs_of_length(self, gaps: [Gap], pages: Int) -> List<List<Int>> {
+  var repairs = Set<List<Int>>()
   for counts in @allowed_repairs(gaps) {
     start = counts[..counts.size - 1]
     padding = pages - start.size - start.sum()
     for at in 0..start.size {
-      if padding < 0 or gaps[at].is_closed() { continue }
-      repairs.push(
-        List.filled_by(start.size, i => start[i] + if i == at { padding } else { 0 }) + [0]
-      )
+      if gaps[at].is_closed() { continue }
+      for share in 0..=padding {
+        padded = List.filled_by(start.size, i => start[i] + if i == at { share } else { 0 })
+        repairs.add(padded + [padding - share])
+      }
     }
   }
 
-  Set.of(repairs).keys()
+  repairs.keys()
 }
 
-// A closing insert goes last, unless that makes the book longer or its faults worse.
+fn Book.best_of(self, gaps: [Gap], repairs: [List<Int>]) -> List<Int> {
+  repairs.min_by(counts => @rank(gaps, counts)) else panic("there's a repair")
+}
+
+// Only a closing insert makes it worth padding any gap but the last.
 fn Book.best_repair(self, gaps: [Gap]) -> List<Int> {
-  best = @allowed_repairs(gaps).min_by(counts => @rank(gaps, counts)) else panic("there's a repair")
+  best = @best_of(gaps, @allowed_repairs(gaps))
   if not @has_closing_insert() { return best }
-  pages = @with_blanks(gaps, best).sheets.size
-  closed =
-    @repairs_with_no_end_blanks(gaps, pages).min_by(counts => @rank(gaps, counts)) else return best
-  if @rank(gaps, closed)[..3] <= @rank(gaps, best)[..3] { closed } else { best }
+  @best_of(gaps, @repairs_of_length(gaps, @with_blanks(gaps, best).sheets.size))
 }
 
 fn Book.plan_with_blanks(self, gaps: [Gap], counts: [Int]) -> Text {

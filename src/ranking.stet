@@ -14,7 +14,7 @@ pub spec data Tally {
   spoiled: Int,
   lost: Int,
   blanks: Int,
-  trails_off: Int,
+  trailing: Int,
   changes: Int,
   inside: Int,
   displaced: Int,
@@ -25,7 +25,7 @@ pub spec fn is_better(a: Tally, b: Tally) -> Bool {
   if a.spoiled != b.spoiled { return a.spoiled < b.spoiled }
   if a.lost != b.lost { return a.lost < b.lost }
   if a.blanks != b.blanks { return a.blanks < b.blanks }
-  if a.trails_off != b.trails_off { return a.trails_off < b.trails_off }
+  if a.trailing != b.trailing { return a.trailing < b.trailing }
   if a.changes != b.changes { return a.changes < b.changes }
   if a.inside != b.inside { return a.inside < b.inside }
   a.displaced < b.displaced
@@ -37,7 +37,7 @@ pub spec fn sum_of(a: Tally, b: Tally) -> Tally {
     spoiled: a.spoiled + b.spoiled,
     lost: a.lost + b.lost,
     blanks: a.blanks + b.blanks,
-    trails_off: a.trails_off + b.trails_off,
+    trailing: a.trailing + b.trailing,
     changes: a.changes + b.changes,
     inside: a.inside + b.inside,
     displaced: a.displaced + b.displaced,
@@ -59,7 +59,7 @@ pub spec fn tally_at(plan: Plan, gap: Gap, before: Int, blanks: Int) -> Tally {
       0
     },
     blanks,
-    trails_off: if gap.follows_closing_insert and blanks > 0 { 1 } else { 0 },
+    trailing: if gap.follows_closing_insert { blanks } else { 0 },
     changes: max(blanks - given, given - blanks),
     inside: if gap.is_inside_chapter { blanks } else { 0 },
     displaced: if next?.source is some(:magazine(original))
@@ -81,7 +81,7 @@ pub spec fn tally_from(plan: Plan, gaps: [Gap], repair: [Size], at: Int, before:
       spoiled: 0,
       lost: 0,
       blanks: 0,
-      trails_off: 0,
+      trailing: 0,
       changes: 0,
       inside: 0,
       displaced: 0,
@@ -132,5 +132,12 @@ pub spec fn is_preferred(plan: Plan, gaps: [Gap], repair: [Size], other: [Size])
 pub spec fn is_best(plan: Plan, gaps: [Gap], repair: [Size]) -> Bool {
   is_allowed(plan, gaps, repair) and every other: List<Size> {
     if is_allowed(plan, gaps, other) { is_preferred(plan, gaps, repair, other) }
+  }
+}
+
+// Whatever the order, a reader never finds more than one blank after a closing insert.
+pub spec fn has_no_stray_pair(gaps: [Gap], repair: [Size]) -> Bool {
+  repair.size == gaps.size and every at, gap in gaps {
+    if gap.follows_closing_insert { repair[at] <= 1 }
   }
 }

@@ -9,8 +9,8 @@ import ./binding { side_of }
 import ./gaps { Gap, lists_gaps }
 import ./plan { Plan }
 import ./ranking {
-  Tally, is_allowed, is_best, is_better, is_preferred, keeps_the_story_whole, pages_from, sum_of,
-  tally_at, tally_from, wins_a_tie,
+  Tally, has_no_stray_pair, is_allowed, is_best, is_better, is_preferred, keeps_the_story_whole,
+  pages_from, sum_of, tally_at, tally_from, wins_a_tie,
 }
 import ./score { Score, gap_score, page_score }
 
@@ -85,6 +85,7 @@ fn choose_last(plan: Plan, gap: Gap, before: Size) -> Choice {
 pub fn best_blanks(plan: Plan, gaps: [Gap]) -> List<Size> {
   proved require plan.multiple <= max_multiple, lists_gaps(gaps, plan.pages)
   claim is_best(plan, gaps, result)
+  claim has_no_stray_pair(gaps, result)
 
   last = gaps.size - 1
   if last == 0 { return [plan.multiple] }  // With no fixed pages, the book still needs one page.

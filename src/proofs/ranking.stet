@@ -3,7 +3,7 @@ part of ranking
 
 // The tally as it would be if blanks after a closing insert didn't count.
 spec fn without_ending(plan: Plan, gaps: [Gap], repair: [Size]) -> Tally {
-  Tally { ..tally_from(plan, gaps, repair, 0, 0), trails_off: 0 }
+  Tally { ..tally_from(plan, gaps, repair, 0, 0), trailing: 0 }
 }
 
 spec fn is_best_without_ending(plan: Plan, gaps: [Gap], repair: [Size]) -> Bool {
@@ -40,15 +40,15 @@ pub proof fn the_ending_costs_nothing(
   require lists_gaps(gaps, plan.pages)
   require is_best(plan, gaps, best), is_best_without_ending(plan, gaps, plain)
   claim has_same_faults_and_length(plan, gaps, best, plain)
-  claim if not has_closing_insert(plan) or best[best.size - 1] > 0 { best == plain }
+  claim if not has_closing_insert(plan) or best.last() == plain.last() { best == plain }
 
   tally_tells_length_and_ending(plan, gaps, best, 0, 0)
   tally_tells_length_and_ending(plan, gaps, plain, 0, 0)
   ties_have_one_winner(best, plain, 0)
 }
 
-// If any repair that's as sound and as short ends with the closing insert, the best one does.
-pub proof fn the_closing_insert_goes_last(
+// No repair that's as sound and as short has fewer blanks after the closing insert.
+pub proof fn the_closing_insert_goes_latest(
   plan: Plan,
   gaps: [Gap],
   best: List<Size>,
@@ -56,7 +56,7 @@ pub proof fn the_closing_insert_goes_last(
 ) {
   require lists_gaps(gaps, plan.pages), has_closing_insert(plan), is_best(plan, gaps, best)
   require is_allowed(plan, gaps, other), has_same_faults_and_length(plan, gaps, best, other)
-  claim if other[other.size - 1] == 0 { best[best.size - 1] == 0 }
+  claim best[best.size - 1] <= other[other.size - 1]
 
   tally_tells_length_and_ending(plan, gaps, best, 0, 0)
   tally_tells_length_and_ending(plan, gaps, other, 0, 0)
@@ -75,8 +75,7 @@ proof fn tally_tells_length_and_ending(
   spec last = gaps.size - 1
   spec tally = tally_from(plan, gaps, repair, at, before)
   claim pages_from(repair, at) == tally.blanks + last - at
-  claim tally.trails_off
-    == if gaps[last].follows_closing_insert and repair[last] > 0 { 1 } else { 0 }
+  claim tally.trailing == if gaps[last].follows_closing_insert { repair[last] } else { 0 }
 
   if at < last {
     tally_tells_length_and_ending(plan, gaps, repair, at + 1, before + repair[at] + 1)

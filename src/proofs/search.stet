@@ -7,7 +7,7 @@ spec fn tally_of(score: Score) -> Tally {
     spoiled: score.spoiled_surprises,
     lost: score.lost_boxes,
     blanks: score.blanks,
-    trails_off: score.trails_off,
+    trailing: score.trails_off,
     changes: score.changes,
     inside: score.blanks_inside_chapters,
     displaced: score.displaced_pages,
@@ -194,7 +194,6 @@ spec fn has_pairs_added(gaps: [Gap], fewer: [Size], more: [Size], changed: Int) 
     and (every at in 0..gaps.size { at == changed or more[at] == fewer[at] })
     and more[changed] >= fewer[changed]
     and (more[changed] - fewer[changed]) % 2 == 0
-    and not gaps[changed].follows_closing_insert
 }
 
 // The tally once `gap` goes from `fewer` blanks to `more`, but for any spread that this splits.
@@ -203,6 +202,7 @@ spec fn with_pairs(tally: Tally, gap: Gap, fewer: Int, more: Int) -> Tally {
   Tally {
     ..tally,
     blanks: tally.blanks + more - fewer,
+    trailing: tally.trailing + if gap.follows_closing_insert { more - fewer } else { 0 },
     changes: tally.changes + max(more - given, given - more) - max(fewer - given, given - fewer),
     inside: tally.inside + if gap.is_inside_chapter { more - fewer } else { 0 },
   }
@@ -323,6 +323,7 @@ proof fn following_it_is_best(solution: Solution, repair: [Size], path: [Int]) {
   require repair.size == solution.gaps.size > 1, is_spare(solution.gaps, solution.spare)
   require lists_gaps(solution.gaps, solution.plan.pages), solution.period <= 2 * max_multiple
   claim is_best(solution.plan, solution.gaps, repair)
+  claim has_no_stray_pair(solution.gaps, repair)
 
   Solution { plan, gaps, .. } = solution
   keeps_its_promise(solution, repair, path, 0, 0)
@@ -331,5 +332,27 @@ proof fn following_it_is_best(solution: Solution, repair: [Size], path: [Int]) {
     if is_allowed(plan, gaps, other) { is_preferred(plan, gaps, repair, other) }
   } by {
     is_preferred_to_any(solution, repair, path, other)
+  }
+
+  prove every at, gap in gaps {
+    if gap.follows_closing_insert { repair[at] <= 1 }
+  } by {
+    leaves_no_stray_pair(plan, gaps, repair, at)
+  }
+}
+
+// A pair of blanks after a closing insert would be better at the front of the book.
+proof fn leaves_no_stray_pair(plan: Plan, gaps: [Gap], best: List<Size>, at: Int) {
+  require lists_gaps(gaps, plan.pages), is_best(plan, gaps, best), best[0] + 2 <= 1 << 56
+  require 0 <= at < gaps.size
+  claim if gaps[at].follows_closing_insert { best[at] <= 1 }
+
+  if gaps[at].follows_closing_insert and best[at] > 1 {
+    fewer = best.with_item_at(at, best[at] - 2)
+    moved = fewer.with_item_at(0, fewer[0] + 2)
+    pairs_keep_the_sides(plan, gaps, fewer, best, at, 0, 0, 0)
+    pairs_keep_the_sides(plan, gaps, fewer, moved, 0, 0, 0, 0)
+    prove is_allowed(plan, gaps, moved)
+    prove not is_preferred(plan, gaps, best, moved)
   }
 }
