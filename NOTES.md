@@ -1,8 +1,7 @@
 # Notes
 
 ## Open questions about the spec
-- **What if a closing insert can't be the last page without a fault?** With an even `multiple` the last page is a right-hand page, where a colophon's lettering may run into the spine, and where the left half of a spread can't be. The ticket makes no exception, but rule 9 outranks it. So the insert goes last only if that costs no spread, surprise, box or page, and otherwise the plan is repaired as if it had no closing insert. The alternative is to put it last and report the fault.
-- **Should such a book still trail off in all of its spare blanks?** Taken as yes, since the ticket asks only for the last page. The alternative is to move as many as can be moved, which often leaves just one after the insert.
+None.
 
 ## Rules that must always hold
 1. A spread passes only if its right half is on a right-hand page and its left half is on the page that faces it.
@@ -15,7 +14,7 @@
 8. A repair changes only plain blanks, and adds none where the story runs on. Every other page keeps its order and its marks.
 9. If any allowed repair has no faults, the printed plan has none. For a plan with faults that `--repair` accepts, no allowed repair is better by the order in README.md.
 10. Checking the printed plan gives the same closing line and exit code as the repair gave, and repairing it again changes nothing.
-11. Ending with a closing insert never makes a repaired book longer. A plan with no closing insert is repaired by README.md's order without its item on closing inserts.
+11. A closing insert never costs a fault or a page, and as many blanks as possible go before it. A plan with no closing insert is repaired by README.md's order without its item on closing inserts.
 12. `--repair` accepts a plan only if every spread has both halves, and the next fixed page after its right half is its left half. A check has no such limit.
 
 ## Other rules that a user would notice
@@ -33,7 +32,7 @@
 - Only a plan's first mistake is reported, and such a plan gets no verdict.
 - Two `chapter` lines are two chapters to a repair, even with the same title.
 - Any `insert` that's the last fixed page is a closing insert, even a title page that's the plan's only page.
-- A repair that leaves blanks after a closing insert doesn't say why.
+- A repair that leaves a blank after a closing insert doesn't say why.
 - `--repair` refuses a `multiple` above 128 even in a plan with no faults, and tells of that before a spread that blanks can't mend.
 - A spread's first half is the one that's listed first, even if that's its left half.
 - A last line that has to be given an ending gets the first line's.

@@ -14,7 +14,7 @@ pub spec data Tally {
   spoiled: Int,
   lost: Int,
   blanks: Int,
-  trailing: Int,
+  trailing: Int,  // the blanks after a closing insert
   changes: Int,
   inside: Int,
   displaced: Int,

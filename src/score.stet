@@ -11,7 +11,7 @@ pub data Score {
   spoiled_surprises: Int = 0,
   lost_boxes: Int = 0,
   blanks: Int = 0,
-  trails_off: Int = 0,  // 1 if any blanks follow a closing insert
+  blanks_after_closing_insert: Int = 0,
   changes: Int = 0,
   blanks_inside_chapters: Int = 0,
   displaced_pages: Int = 0,
@@ -29,7 +29,9 @@ pub fn Score.plus(self, other: Score) -> Score {
     spoiled_surprises: add(@spoiled_surprises, other.spoiled_surprises),
     lost_boxes: add(@lost_boxes, other.lost_boxes),
     blanks: add(@blanks, other.blanks),
-    trails_off: add(@trails_off, other.trails_off),
+    blanks_after_closing_insert: add(
+      @blanks_after_closing_insert, other.blanks_after_closing_insert,
+    ),
     changes: add(@changes, other.changes),
     blanks_inside_chapters: add(@blanks_inside_chapters, other.blanks_inside_chapters),
     displaced_pages: add(@displaced_pages, other.displaced_pages),
@@ -56,7 +58,7 @@ pub fn gap_score(gap: Gap, blanks: Size, next_side: Side) -> Score {
   Score {
     split_spreads: one_if(gap.is_inside_spread and (blanks > 0 or next_side == :right)),
     blanks,
-    trails_off: one_if(gap.follows_closing_insert and blanks > 0),
+    blanks_after_closing_insert: if gap.follows_closing_insert { blanks } else { 0 },
     changes: (blanks - gap.given_blanks()).abs(),
     blanks_inside_chapters: if gap.is_inside_chapter { blanks } else { 0 },
   }

@@ -88,10 +88,13 @@ pub fn best_blanks(plan: Plan, gaps: [Gap]) -> List<Size> {
   claim has_no_stray_pair(gaps, result)
 
   last = gaps.size - 1
+  prove not gaps[0].follows_closing_insert
+  prove if last == 0 { has_no_stray_pair(gaps, [plan.multiple]) }
   if last == 0 { return [plan.multiple] }  // With no fixed pages, the book still needs one page.
 
   period = if plan.multiple % 2 == 0 { plan.multiple } else { 2 * plan.multiple }
   spare = find_spare_gap(gaps)
+  prove is_spare(gaps, spare)
   var choices = List.filled_by(period, before => choose_last(plan, gaps[last], before))
 
   // Only the proof keeps the scores of every gap, which would take eight times the memory.
@@ -123,5 +126,13 @@ pub fn best_blanks(plan: Plan, gaps: [Gap]) -> List<Size> {
   }
 
   proof following_it_is_best(solution, blanks, path)
+  prove has_no_stray_pair(gaps, blanks) by {
+    prove every at in 0..gaps.size {
+      if gaps[at].follows_closing_insert { blanks[at] <= 1 }
+    } by {
+      leaves_no_stray_pair(plan, gaps, blanks, at)
+    }
+  }
+
   blanks
 }

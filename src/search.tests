@@ -52,7 +52,7 @@ test "a book of plain blanks keeps some pages" {
 
 test "an odd multiple is met, and the sides are still right" {
   expect best_for("insert A, surprise Y, insert B, surprise Z", multiple: 3) == [1, 3, 0]
-  expect best_for("insert A, surprise Y", multiple: 127) == [1, 125]
+  expect best_for("insert A, surprise Y", multiple: 127) == [125, 1]
 }
 
 test "padding goes directly before a closing insert, and blanks after it are moved there" {
@@ -62,9 +62,9 @@ test "padding goes directly before a closing insert, and blanks after it are mov
 }
 
 test "a closing insert isn't put last if that loses a box, spoils a surprise or splits a spread" {
-  expect best_for("page 1, page 2, insert A, {lost_on_right}", multiple: 8) == [0, 0, 0, 5]
-  expect best_for("page 1, insert A, surprise Y", multiple: 5) == [0, 0, 3]
-  expect best_for("page 2, spread right X, insert A, spread left X", multiple: 8) == [1, 0, 5]
+  expect best_for("page 1, page 2, insert A, {lost_on_right}", multiple: 8) == [0, 0, 4, 1]
+  expect best_for("page 1, insert A, surprise Y", multiple: 5) == [0, 2, 1]
+  expect best_for("page 2, spread right X, insert A, spread left X", multiple: 8) == [5, 0, 1]
 }
 
 test "a closing insert isn't put last if that takes more pages" {

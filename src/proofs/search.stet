@@ -7,7 +7,7 @@ spec fn tally_of(score: Score) -> Tally {
     spoiled: score.spoiled_surprises,
     lost: score.lost_boxes,
     blanks: score.blanks,
-    trailing: score.trails_off,
+    trailing: score.blanks_after_closing_insert,
     changes: score.changes,
     inside: score.blanks_inside_chapters,
     displaced: score.displaced_pages,
@@ -323,7 +323,6 @@ proof fn following_it_is_best(solution: Solution, repair: [Size], path: [Int]) {
   require repair.size == solution.gaps.size > 1, is_spare(solution.gaps, solution.spare)
   require lists_gaps(solution.gaps, solution.plan.pages), solution.period <= 2 * max_multiple
   claim is_best(solution.plan, solution.gaps, repair)
-  claim has_no_stray_pair(solution.gaps, repair)
 
   Solution { plan, gaps, .. } = solution
   keeps_its_promise(solution, repair, path, 0, 0)
@@ -333,16 +332,10 @@ proof fn following_it_is_best(solution: Solution, repair: [Size], path: [Int]) {
   } by {
     is_preferred_to_any(solution, repair, path, other)
   }
-
-  prove every at, gap in gaps {
-    if gap.follows_closing_insert { repair[at] <= 1 }
-  } by {
-    leaves_no_stray_pair(plan, gaps, repair, at)
-  }
 }
 
 // A pair of blanks after a closing insert would be better at the front of the book.
-proof fn leaves_no_stray_pair(plan: Plan, gaps: [Gap], best: List<Size>, at: Int) {
+proof fn leaves_no_stray_pair(plan: Plan, gaps: [Gap], best: [Size], at: Int) {
   require lists_gaps(gaps, plan.pages), is_best(plan, gaps, best), best[0] + 2 <= 1 << 56
   require 0 <= at < gaps.size
   claim if gaps[at].follows_closing_insert { best[at] <= 1 }
