@@ -452,6 +452,32 @@ test "--repair leaves a kept blank, and takes out the plain ones" with scenarios
   })
 }
 
+test "--repair takes needless blanks out of the story, though that takes more changes"
+    with scenarios {
+  start = "insert Title\nchapter A\npage 2"
+  with_tool(() => {
+    expect repair(small_book(4, [start, "blank", "blank", "page 3"]))
+      == repaired(small_book(4, [start, "page 3", "blank"]), [
+        "Took out 2 blanks before A, magazine page 3 (line 11).",
+        "Added 1 blank at the end.",
+        "No faults in 4 pages.",
+      ])
+  })
+}
+
+test "--repair leaves a blank in the story if it's kept, or saves a surprise" with scenarios {
+  start = "chapter A\npage 1\npage 2\nsurprise Ghost\nblank"
+  end = "page 3\nsurprise Alive\nblank keep\npage 4\nblank"
+  with_tool(() => {
+    expect repair(small_book(8, [start, "blank", "blank", end]))
+      == repaired(small_book(8, [start, end, "blank"]), [
+        "Took out 2 blanks before A, magazine page 3 (line 13).",
+        "Added 1 blank at the end.",
+        "No faults in 8 pages.",
+      ])
+  })
+}
+
 test "--repair keeps CR LF and a byte-order mark" with scenarios {
   mark = each("", "\u{feff}")
   start = "insert Title page\ninsert Contents"
