@@ -348,7 +348,7 @@ fn Book.rank(self, gaps: [Gap], counts: [Int]) -> List<Int> {
 
   faults: List<Int> = [book.spreads().size, book.surprises().size, book.lettering().size]
   trailing = if @has_closing_insert() { counts[counts.size - 1] } else { 0 }
-  faults + [book.sheets.size, trailing, changes, inside, displaced] + counts
+  faults + [book.sheets.size, trailing, inside, changes, displaced] + counts
 }
 
 fn Book.has_closing_insert(self) -> Bool {

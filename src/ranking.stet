@@ -15,8 +15,8 @@ pub spec data Tally {
   lost: Int,
   blanks: Int,
   trailing: Int,  // the blanks after a closing insert
-  changes: Int,
   inside: Int,
+  changes: Int,
   displaced: Int,
 }
 
@@ -26,8 +26,8 @@ pub spec fn is_better(a: Tally, b: Tally) -> Bool {
   if a.lost != b.lost { return a.lost < b.lost }
   if a.blanks != b.blanks { return a.blanks < b.blanks }
   if a.trailing != b.trailing { return a.trailing < b.trailing }
-  if a.changes != b.changes { return a.changes < b.changes }
   if a.inside != b.inside { return a.inside < b.inside }
+  if a.changes != b.changes { return a.changes < b.changes }
   a.displaced < b.displaced
 }
 
@@ -38,8 +38,8 @@ pub spec fn sum_of(a: Tally, b: Tally) -> Tally {
     lost: a.lost + b.lost,
     blanks: a.blanks + b.blanks,
     trailing: a.trailing + b.trailing,
-    changes: a.changes + b.changes,
     inside: a.inside + b.inside,
+    changes: a.changes + b.changes,
     displaced: a.displaced + b.displaced,
   }
 }
@@ -60,8 +60,8 @@ pub spec fn tally_at(plan: Plan, gap: Gap, before: Int, blanks: Int) -> Tally {
     },
     blanks,
     trailing: if gap.follows_closing_insert { blanks } else { 0 },
-    changes: max(blanks - given, given - blanks),
     inside: if gap.is_inside_chapter { blanks } else { 0 },
+    changes: max(blanks - given, given - blanks),
     displaced: if next?.source is some(:magazine(original))
         and (number - original.number) % 2 != 0 {
       1
@@ -82,8 +82,8 @@ pub spec fn tally_from(plan: Plan, gaps: [Gap], repair: [Size], at: Int, before:
       lost: 0,
       blanks: 0,
       trailing: 0,
-      changes: 0,
       inside: 0,
+      changes: 0,
       displaced: 0,
     }
   }
@@ -135,9 +135,9 @@ pub spec fn is_best(plan: Plan, gaps: [Gap], repair: [Size]) -> Bool {
   }
 }
 
-// Whatever the order, a reader never finds more than one blank after a closing insert.
+// A reader never finds two plain blanks together inside a chapter, or after a closing insert.
 pub spec fn has_no_stray_pair(gaps: [Gap], repair: [Size]) -> Bool {
   repair.size == gaps.size and every at, gap in gaps {
-    if gap.follows_closing_insert { repair[at] <= 1 }
+    if gap.is_inside_chapter or gap.follows_closing_insert { repair[at] <= 1 }
   }
 }

@@ -126,13 +126,6 @@ pub fn best_blanks(plan: Plan, gaps: [Gap]) -> List<Size> {
   }
 
   proof following_it_is_best(solution, blanks, path)
-  prove has_no_stray_pair(gaps, blanks) by {
-    prove every at in 0..gaps.size {
-      if gaps[at].follows_closing_insert { blanks[at] <= 1 }
-    } by {
-      leaves_no_stray_pair(plan, gaps, blanks, at)
-    }
-  }
-
+  proof leaves_no_stray_pair(plan, gaps, blanks)
   blanks
 }

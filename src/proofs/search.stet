@@ -8,8 +8,8 @@ spec fn tally_of(score: Score) -> Tally {
     lost: score.lost_boxes,
     blanks: score.blanks,
     trailing: score.blanks_after_closing_insert,
-    changes: score.changes,
     inside: score.blanks_inside_chapters,
+    changes: score.changes,
     displaced: score.displaced_pages,
   }
 }
@@ -203,8 +203,8 @@ spec fn with_pairs(tally: Tally, gap: Gap, fewer: Int, more: Int) -> Tally {
     ..tally,
     blanks: tally.blanks + more - fewer,
     trailing: tally.trailing + if gap.follows_closing_insert { more - fewer } else { 0 },
-    changes: tally.changes + max(more - given, given - more) - max(fewer - given, given - fewer),
     inside: tally.inside + if gap.is_inside_chapter { more - fewer } else { 0 },
+    changes: tally.changes + max(more - given, given - more) - max(fewer - given, given - fewer),
   }
 }
 
@@ -334,13 +334,15 @@ proof fn following_it_is_best(solution: Solution, repair: [Size], path: [Int]) {
   }
 }
 
-// A pair of blanks after a closing insert would be better at the front of the book.
-proof fn leaves_no_stray_pair(plan: Plan, gaps: [Gap], best: [Size], at: Int) {
+// A pair of blanks inside a chapter or after a closing insert would be better at the book's front.
+proof fn leaves_no_stray_pair(plan: Plan, gaps: [Gap], best: [Size]) {
   require lists_gaps(gaps, plan.pages), is_best(plan, gaps, best), best[0] + 2 <= 1 << 56
-  require 0 <= at < gaps.size
-  claim if gaps[at].follows_closing_insert { best[at] <= 1 }
+  claim has_no_stray_pair(gaps, best)
 
-  if gaps[at].follows_closing_insert and best[at] > 1 {
+  stray = range_list(0, gaps.size).first_where(
+    at => (gaps[at].is_inside_chapter or gaps[at].follows_closing_insert) and best[at] > 1
+  )
+  if stray is some(at) {
     fewer = best.with_item_at(at, best[at] - 2)
     moved = fewer.with_item_at(0, fewer[0] + 2)
     pairs_keep_the_sides(plan, gaps, fewer, best, at, 0, 0, 0)
