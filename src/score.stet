@@ -12,8 +12,8 @@ pub data Score {
   lost_boxes: Int = 0,
   blanks: Int = 0,
   blanks_after_closing_insert: Int = 0,
-  changes: Int = 0,
   blanks_inside_chapters: Int = 0,
+  changes: Int = 0,
   displaced_pages: Int = 0,
 }
 
@@ -32,8 +32,8 @@ pub fn Score.plus(self, other: Score) -> Score {
     blanks_after_closing_insert: add(
       @blanks_after_closing_insert, other.blanks_after_closing_insert,
     ),
-    changes: add(@changes, other.changes),
     blanks_inside_chapters: add(@blanks_inside_chapters, other.blanks_inside_chapters),
+    changes: add(@changes, other.changes),
     displaced_pages: add(@displaced_pages, other.displaced_pages),
   }
 }
@@ -59,7 +59,7 @@ pub fn gap_score(gap: Gap, blanks: Size, next_side: Side) -> Score {
     split_spreads: one_if(gap.is_inside_spread and (blanks > 0 or next_side == :right)),
     blanks,
     blanks_after_closing_insert: if gap.follows_closing_insert { blanks } else { 0 },
-    changes: (blanks - gap.given_blanks()).abs(),
     blanks_inside_chapters: if gap.is_inside_chapter { blanks } else { 0 },
+    changes: (blanks - gap.given_blanks()).abs(),
   }
 }

@@ -27,8 +27,19 @@ test "fewer pages come before fewer changes" {
   expect best_for("blank, blank, blank, insert A, surprise Y") == [1, 0]
 }
 
-test "fewer changes come before fewer blanks inside chapters" {
-  expect best_for("page 1, blank, blank, page 2", multiple: 5) == [0, 2, 1]
+test "fewer blanks inside chapters come before fewer changes" {
+  expect best_for("page 1, blank, blank, page 2", multiple: 5) == [0, 0, 3]
+}
+
+test "fewer blanks after a closing insert come before fewer inside chapters" {
+  // One of the spreads has to be split. With no blank in the chapter, there's one at the end.
+  start = "page 1, page 2, surprise Z, page 4, spread right X, page 5, spread left X, page 6"
+  expect best_for("{start}, page 7, spread right Y, insert A, spread left Y", multiple: 8)
+    == [0, 0, 1, 0, 0, 0, 0, 0]
+}
+
+test "fewer changes come before fewer displaced pages" {
+  expect best_for("page 2, page 3, blank", multiple: 3) == [0, 0, 1]
 }
 
 test "a blank goes outside a chapter, though that displaces a page" {
