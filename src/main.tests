@@ -304,6 +304,8 @@ test "a plan that can't be read gets no verdict" with scenarios {
   with_tool(() => {
     expect run_command("other.plan") == refused("\"other.plan\": no such file or folder")
     expect check_plan(["blank", "insert"]) == refused("line 2: expected `insert TITLE`")
+    expect run_command("", input: small_book(2, ["insert Colophon", "blank Keep"]))
+      == refused("line 7: expected `blank` or `blank keep`")
 
     shift_jis: [u8; 2] = [0x96, 0xda]
     write_file("old.plan", shift_jis)

@@ -62,8 +62,6 @@ test "such a break is only space at either end of a line, where it hides nothing
 
 test "a line that can't be understood is refused" {
   expect refusal("blank\npgae 3").starts_with("line 2: `pgae` isn't one of: ")
-  expect refusal("blank 2") == "line 1: expected `blank`"
-  expect refusal("blank {each("Keep", "keep it")}") == "line 1: expected `blank`"
   expect refusal("insert") == "line 1: expected `insert TITLE`"
   expect refusal("chapter") == "line 1: expected `chapter TITLE`"
   expect refusal("page 3") == "line 1: a `chapter` line has to come before its pages"
@@ -73,6 +71,11 @@ test "a line that can't be understood is refused" {
   word = each("0", "-8", "1.5", "3-4", "99999999999999999999")
   expect refusal("multiple {word}")
     == "line 1: expected a whole number from 1 up, but found `{word}`"
+}
+
+test "a mistyped blank is told of both kinds" {
+  expect refusal("blank {each("2", "Keep", "kep", "keep it", "keep # why")}")
+    == "line 1: expected `blank` or `blank keep`"
 }
 
 test "a plan that leaves something out is refused" {
@@ -95,7 +98,8 @@ test "a half has a side and a name, and is on just one page" {
 }
 
 test "a line that only looks well formed is quoted" {
-  expect refusal("blank \u{200b}") == "line 1: expected `blank`, but found `blank <U+200B>`"
+  expect refusal("blank \u{200b}")
+    == "line 1: expected `blank` or `blank keep`, but found `blank <U+200B>`"
   expect refusal("insert A\nspread left\u{3164} X")
     == "line 2: expected `spread right|left NAME`, but found `spread left<U+3164> X`"
 }
