@@ -246,3 +246,29 @@ test "a bad line is refused wherever it is, and before any later one" (steps: Li
   text = "{(lines[..at] + [Text(bad_line)] + lines[at..]).join("\n")}\npgae 4"
   expect refusal(text).starts_with("line {at + 1}: ")
 }
+
+// A form's word in capitals stands for one word, or at its end for the rest of the line.
+fn has_form(line: Str, form: Str) -> Bool {
+  (words, parts) = (line.words().list(), form.words().list())
+  for at, part in parts {
+    word = words.get(at) else return false
+    if part != part.upper_ascii() and not part.split('|').has(word) { return false }
+  }
+
+  last = parts[parts.size - 1]
+  words.size == parts.size or last == last.upper_ascii()
+}
+
+test "the advice for a mistyped line has a form for what was meant" (steps: List<Step>) {
+  (lines, _) = write_plan(steps)
+  at = Sim.below(lines.size)
+  words = lines[at].words().list()
+  for count in 1..=words.size {
+    for slip in ["", "x", " # why"] {
+      message = refusal("{lines[..at].join("\n")}\n{words[..count].join(" ")}{slip}")
+      if not message.contains(": expected `") { continue }
+      expect message.split('`')
+        .any(form => form.starts_with(words[0]) and has_form(lines[at], form))
+    }
+  }
+}
