@@ -29,6 +29,7 @@ None.
 - A length is never rounded: one that needs a fourth decimal place, or is beyond a kilometer, is refused.
 - Lines end with LF or CR LF. Another kind of line break inside a line or a comment, such as a lone CR or U+2028, is refused, since a page or a mark could hide behind it.
 - An invisible character is written as its code, such as `<U+200B>`, in a refusal and in the name of a spread that lacks a half. A byte-order mark is ignored only at the very start of a plan.
+- A refusal that says what was expected gives every form of that line, as in ``expected `blank` or `blank keep` ``.
 - Only a plan's first mistake is reported, and such a plan gets no verdict.
 - A repair counts split spreads, and doesn't favor those that were whole. Where blanks can't keep two spreads whole at once, it may mend one and split the other.
 - Two `chapter` lines are two chapters to a repair, even with the same title.

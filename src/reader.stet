@@ -17,20 +17,20 @@ pub fn Mistake.describe(self) -> Text {
   if @line is some(line) { "line {line}: {message}" } else { message }
 }
 
-// Every line starts with one of these words.
-table Keyword | form: Str {
-  size        | "size WIDTH HEIGHT"
-  bleed       | "bleed MILLIMETERS"
-  safety      | "safety MILLIMETERS"
-  gutter      | "gutter MILLIMETERS"
-  multiple    | "multiple PAGES"
-  chapter     | "chapter TITLE"
-  page        | "page NUMBER"
-  insert      | "insert TITLE"
-  blank       | "blank"
-  spread      | "spread right|left NAME"
-  surprise    | "surprise TITLE"
-  box         | "box X Y WIDTH HEIGHT WORDS"
+// Every line starts with one of these words. A refusal gives all of the forms that it can have.
+table Keyword | forms: Str {
+  size        | "`size WIDTH HEIGHT`"
+  bleed       | "`bleed MILLIMETERS`"
+  safety      | "`safety MILLIMETERS`"
+  gutter      | "`gutter MILLIMETERS`"
+  multiple    | "`multiple PAGES`"
+  chapter     | "`chapter TITLE`"
+  page        | "`page NUMBER`"
+  insert      | "`insert TITLE`"
+  blank       | "`blank` or `blank keep`"
+  spread      | "`spread right|left NAME`"
+  surprise    | "`surprise TITLE`"
+  box         | "`box X Y WIDTH HEIGHT WORDS`"
 }
 
 // A line that's neither empty nor a comment. `words` are those after the keyword.
@@ -42,7 +42,7 @@ fn Line.mistake(self, message: Str) -> Mistake { Mistake { line: @number, messag
 fn Line.malformed(self) -> Mistake {
   given = "{@keyword.name} {@words.join(" ")}"
   found = if invisible.spell_out(given) == given { "" } else { ", but found `{given}`" }
-  @mistake("expected `{@keyword.form}`{found}")
+  @mistake("expected {@keyword.forms}{found}")
 }
 
 fn Line.title(self) -> Text {
@@ -130,7 +130,7 @@ fn set_once<T>(edit setting: T?, take value: T, line: Line) {
 }
 
 fn missing(keyword: Keyword) -> Mistake {
-  Mistake { line: none, message: "the plan needs a line `{keyword.form}`" }
+  Mistake { line: none, message: "the plan needs a line {keyword.forms}" }
 }
 
 fn Draft.add_page(edit self, line: Line, take source: Source) {
