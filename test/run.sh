@@ -41,9 +41,22 @@ for plan in sound.plan short.plan; do
   expect_text err 'the report is incomplete'
 
   expect_exit 3 without_output "$PROGRAM" --repair "$plan"
-  expect_text err 'the report is incomplete'
+  expect_text err 'the repaired plan is incomplete'
   test "$(wc -l < err)" -eq 1
 done
 
 expect_exit 0 "$PROGRAM" --help
 expect_text out usage
+
+expect_exit 3 without_output "$PROGRAM" --help
+expect_text err 'the help is incomplete'
+
+# The message says why, where the system has a full disk to try.
+to_full_disk() { "$@" > /dev/full; }
+if [ -c /dev/full ]; then
+  expect_exit 3 to_full_disk "$PROGRAM" --help
+  expect_text err 'the help is incomplete: "standard output": the disk is full'
+
+  expect_exit 3 to_full_disk "$PROGRAM" --repair short.plan
+  expect_text err 'the repaired plan is incomplete: "standard output": the disk is full'
+fi
