@@ -109,6 +109,14 @@ fn main() -> u8 {
     }
   }
 
+  // Whatever is printed goes through `io.with_stdout`. `cli` can't tell of a failed write, so it
+  // never prints the help.
+  claim if io.with_stdout failed _ { result == 3 }
+  claim never uses Stdout except [io.with_stdout, cli.read, cli.report]
+  claim never uses Console except [io.with_stdout, cli.read, cli.report]
+  claim before cli.read<Options>(prints_help: prints_help) { not prints_help }
+  claim before cli.report(e) { e.reason != :help }
+
   // Only a failed read or the reader turns a plan away, and the reader gets all of its text.
   claim (cli.read returned _) == (read_text called)
   claim (read_text returned _) == (read_plan called)

@@ -330,6 +330,38 @@ test "a lost report ends the tool with 3, whatever the verdict"
   expect Log.lines.size == 1 and Log.lines[0].starts_with("pageturn: the report is incomplete: ")
 }
 
+const arguments_to_try: List<Text> = ["", "-", "--layout", "--repair", "--help", "-h"]
+
+// Tries every command line of up to two arguments.
+fn each_command_line() -> FakeEnv {
+  both: List<Text> = [each(arguments_to_try), each(arguments_to_try)]
+  FakeEnv { arguments: both.filter(argument => argument != ""), trusts_arguments: true }
+}
+
+test "whatever is being printed, losing it ends the tool with 3, and the message names it"
+    with Env = each_command_line(),
+      Log = FakeLog.new(),
+      Stdout, Console = FakeStdout { lost: true },
+      Fs, Disk, FileInfo, FileControl = FakeDisk.new(),
+      Stdin = FakeStdin.new("{b6}multiple {each(1, 2)}\nblank") {
+  given = Set.of(Env.arguments)
+  if Env.arguments == ["-", "-"] or given == Set.of(["--layout", "--repair"]) {
+    expect main() == 2
+    return
+  }
+
+  lost = if given.has("--help") or given.has("-h") {
+    "help"
+  } else if given.has("--repair") {
+    "repaired plan"
+  } else {
+    "report"
+  }
+
+  expect main() == 3
+  expect Log.lines.size == 1 and Log.lines[0].starts_with("pageturn: the {lost} is incomplete: ")
+}
+
 // Gives its bytes one at a time, and then fails where the input would end.
 shared type BrokenStdin { unread: List<u8> }
 
@@ -360,7 +392,7 @@ test "a read that fails partway gets no verdict, though the plan was sound so fa
 }
 
 test "a reader that goes away ends the tool with 141" with scenarios {
-  arguments = each("book.plan", "--repair book.plan")
+  arguments = each("book.plan", "--repair book.plan", "--help")
   with_tool(() => {
     process = start_command(arguments)
     process.close_output()
