@@ -16,6 +16,7 @@ None.
 10. Checking the printed plan gives the same closing line and exit code as the repair gave, and repairing it again changes nothing.
 11. A closing insert never costs a fault or a page, and as many blanks as possible go before it. A plan with no closing insert is repaired by README.md's order without its item on closing inserts.
 12. `--repair` accepts a plan only if every spread has both halves, and the next fixed page after its right half is its left half. A check has no such limit.
+13. Whatever is being printed, a failed write to standard output exits with 3, except at a closed pipe.
 
 ## Other rules that a user would notice
 - Lettering that exactly touches a limit passes. A box that lies off the artwork is a fault, not a mistake in the plan.

@@ -44,8 +44,16 @@ fn exit_code_for(findings: Findings) -> u8 {
   if findings.fault_count() == 0 { exit_passed } else { exit_faults }
 }
 
-fn output_lost(cause: io.Error) -> u8 {
-  stop(exit_output_lost, "the report is incomplete: {cause}")
+fn output_lost(what: Str, cause: io.Error) -> u8 {
+  stop(exit_output_lost, "{what} is incomplete: {cause}")
+}
+
+fn print_help(lines: [LogLine]) -> u8 {
+  io.with_stdout(add => for line in lines { add("{line}\n") }) catch e {
+    return output_lost("the help", e)
+  }
+
+  exit_passed
 }
 
 // `plan` is what was read from `text`.
@@ -88,7 +96,7 @@ fn print_repair(text: Str, plan: Plan) -> u8 {
   // The verdict comes from the printed text, so it's the one that checking that text will give.
   repaired = read_plan(output) catch _ { panic("a repaired plan can be read") }
   findings = examine(repaired)
-  io.with_stdout(add => add(output)) catch e { return output_lost(e) }
+  io.with_stdout(add => add(output)) catch e { return output_lost("the repaired plan", e) }
 
   for change in changes { io.print_error(report.describe_change(plan, change)) }
   io.print_error(report.verdict(repaired, findings))
@@ -139,7 +147,10 @@ fn main() -> u8 {
   claim before layout.draw(pages) { last read_plan returned given and given.pages == pages }
   claim before report.describe(checked, found) { last examine(checked) returned found }
 
-  options = cli.read<Options>("pageturn") catch e { return cli.report(e) }
+  options = cli.read<Options>("pageturn", prints_help: false) catch e {
+    return if e.reason == :help { print_help(e.help) } else { cli.report(e) }
+  }
+
   text = read_text(options) catch e {
     return match e {
       Mistake(mistake) => stop(exit_unreadable, mistake.describe())
@@ -153,7 +164,7 @@ fn main() -> u8 {
   findings = examine(plan)
   var output = if options.layout { layout.draw(plan.pages) + "\n" } else { "" }
   output.add(report.describe(plan, findings))
-  io.with_stdout(add => add(output)) catch e { return output_lost(e) }
+  io.with_stdout(add => add(output)) catch e { return output_lost("the report", e) }
 
   exit_code_for(findings)
 }
