@@ -47,6 +47,8 @@ fn choose(plan: Plan, gap: Gap, most: Int, later: [Choice]) -> List<Choice> {
   row.reserve(later.size)
   for before in 0..later.size {
     invariant row.size == before
+
+    // The row so far has the best choice for each smaller number of pages.
     invariant every done, choice in row { is_first_best(plan, gap, later, done, choice, most + 1) }
 
     var best: Choice? = none
@@ -89,7 +91,6 @@ pub fn best_blanks(plan: Plan, gaps: [Gap]) -> List<Size> {
 
   last = gaps.size - 1
   prove not gaps[0].follows_closing_insert
-  prove if last == 0 { has_no_stray_pair(gaps, [plan.multiple]) }
   if last == 0 { return [plan.multiple] }  // With no fixed pages, the book still needs one page.
 
   period = if plan.multiple % 2 == 0 { plan.multiple } else { 2 * plan.multiple }

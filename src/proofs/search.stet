@@ -118,6 +118,8 @@ proof fn keeps_its_promise(solution: Solution, repair: [Size], path: [Int], at: 
   if at < gaps.size - 1 {
     next = path[at] + repair[at] + 1
     whole_periods_change_nothing(next, 0, period, 2)
+
+    // The column drops whole periods, which the printer's multiple divides.
     whole_periods_change_nothing(next, pages_from(repair, at + 1), period, plan.multiple)
     keeps_its_promise(solution, repair, path, at + 1, before + repair[at] + 1)
   }
