@@ -1,10 +1,6 @@
-import ./reader { read_plan }
+import ./samples { read_book }
 
-// Takes a plan's lines with commas between them.
-fn gaps_of(lines: Str) -> List<Gap> {
-  figures = "size 128 182\nbleed 3\nsafety 2\ngutter 10\nmultiple 1\nchapter One\n"
-  find_gaps(read_plan(figures + lines.replace(",", "\n")).pages)
-}
+fn gaps_of(lines: Str) -> List<Gap> { find_gaps(read_book(lines).pages) }
 
 test "a gap holds the plain blanks between two fixed pages, or at an end of the book" {
   expect gaps_of("blank, blank, insert A, blank keep, blank, page 1, blank")

@@ -1,10 +1,13 @@
 import sim
 import ./findings { examine }
 import ./reader { read_plan }
+import ./samples { book }
 
 // Each capital letter is a place where a plan can have any text. Every kind of finding is here.
-const opening = "size 128 182\nbleed 3\nsafety 2\ngutter 10\nmultiple 16\n# A\n"
-  + "insert B\nsurprise C\nchapter D\npage 1\nspread left E\nbox 0 0 9 9 F\n"
+const opening = book(
+  ["# A", "insert B", "surprise C", "chapter D", "page 1", "spread left E", "box 0 0 9 9 F"],
+  multiple: 16,
+)
 
 fn bytes_to_report_on(text: Str) -> Int {
   sim.bytes_allocated(() => {

@@ -1,7 +1,8 @@
 import ./gaps { find_gaps }
 import ./reader { read_plan }
+import ./samples
 
-const figures = "size 128 182\nbleed 3\nsafety 2\ngutter 10\nmultiple 1\n"
+const figures = samples.figures()
 
 // Returns the plan with this many blanks in each gap.
 fn with_blanks(text: Str, blanks: [Size]) -> Text {

@@ -1,14 +1,13 @@
 import ./gaps { find_gaps }
-import ./reader { read_plan }
+import ./samples { read_book }
 
-// Takes a plan's lines with commas between them.
 fn best_for(lines: Str, multiple: Int = 1) -> List<Size> {
-  figures = "size 128 182\nbleed 3\nsafety 2\ngutter 10\nmultiple {multiple}\nchapter One\n"
-  plan = read_plan(figures + lines.replace(",", "\n"))
+  plan = read_book(lines, multiple)
   best_blanks(plan, find_gaps(plan.pages))
 }
 
 const lost_on_right = "box 6 50 20 30 Wait!"
+const lost_on_left = "box 90 50 20 30 Go!"
 
 test "a spread is mended, though that leaves more faults in all" {
   expect best_for("page 2, spread right X, {lost_on_right}, page 3, spread left X, surprise Y")
@@ -83,7 +82,7 @@ test "a closing insert isn't put last if that takes more pages" {
 }
 
 test "a closing insert goes last if it has as many faults there as anywhere" {
-  expect best_for("insert A, {lost_on_right}, box 108 50 20 30 Go!", multiple: 4) == [3, 0]
+  expect best_for("insert A, {lost_on_right}, {lost_on_left}", multiple: 4) == [3, 0]
 }
 
 test "padding goes before a closing spread, and before the chapter that it's part of" {
