@@ -3,18 +3,14 @@ import sim
 import system { FakeDisk, FakeEnv, FakeLog, FakeStdin, FakeStdout }
 import server/scenarios { CommandResult, run_command, start_command, write_file }
 import ./model
-
-const b6 = "size 128 182\nbleed 3\nsafety 2\ngutter 10\n"
+import ./samples { book }
 
 fn with_tool(scene: fn()) {
-  plan = "{b6}multiple 2\nblank\nblank\n"
+  plan = book(["blank", "blank"], multiple: 2)
   scenarios.run(main, autostart: false, files: [("book.plan", plan)], scene)
 }
 
-// Checks a plan that's given on standard input.
-fn check_plan(lines: [Str], multiple: Int = 1) -> CommandResult {
-  run_command("", input: "{lines.join("\n")}\nmultiple {multiple}\n{b6}")
-}
+fn check(plan: Str) -> CommandResult { run_command("", input: plan) }
 
 fn passed(lines: [Str]) -> CommandResult { CommandResult { stdout: lines.join("\n") + "\n" } }
 
@@ -51,22 +47,22 @@ test "one inserted sketch is behind all four faults of the example" with scenari
     ])
 
     mended = lighthouse.utf8_lossy().replace("insert Character sketch", "")
-    expect run_command("", input: mended) == passed(["No faults in 8 pages."])
+    expect check(mended) == passed(["No faults in 8 pages."])
   })
 }
 
 test "every kind of page counts toward the printer's multiple" with scenarios {
   pages: List<Str> = ["insert Title", "chapter One", "page 2", "page 3", "blank"]
   with_tool(() => {
-    expect check_plan(pages, multiple: 4) == passed(["No faults in 4 pages."])
-    expect check_plan(pages + ["blank"], multiple: 4) == faulted([
+    expect check(book(pages, multiple: 4)) == passed(["No faults in 4 pages."])
+    expect check(book(pages + ["blank"], multiple: 4)) == faulted([
       "Page count",
       "  5 isn't a multiple of 4. Add 3 at the end, or take out 1.",
       "",
       "1 fault in 5 pages.",
     ])
 
-    expect check_plan(pages, multiple: 16) == faulted([
+    expect check(book(pages, multiple: 16)) == faulted([
       "Page count",
       "  4 isn't a multiple of 16. Add 12 at the end.",
       "",
@@ -84,38 +80,38 @@ fn one_fault(heading: Str, entry: Str, pages: Int) -> CommandResult {
 
 test "a spread passes with its halves facing, right then left" with scenarios {
   with_tool(() => {
-    expect check_plan(["blank", right_half, left_half]) == passed(["No faults in 3 pages."])
+    expect check(book(["blank", right_half, left_half])) == passed(["No faults in 3 pages."])
   })
 }
 
 test "a spread fails if it's split, reversed or incomplete" with scenarios {
   with_tool(() => {
-    expect check_plan([right_half, left_half]) == one_fault(
+    expect check(book([right_half, left_half])) == one_fault(
       "Split spreads",
       `"Storm": a page turn comes between its halves. `
-        + "The right is on page 1 (line 1) and the left on page 2 (line 3).",
+        + "The right is on page 1 (line 6) and the left on page 2 (line 8).",
       pages: 2,
     )
 
-    expect check_plan(["blank", left_half, right_half]) == one_fault(
+    expect check(book(["blank", left_half, right_half])) == one_fault(
       "Split spreads",
       `"Storm": the left half is read first. `
-        + "The right is on page 3 (line 4) and the left on page 2 (line 2).",
+        + "The right is on page 3 (line 9) and the left on page 2 (line 7).",
       pages: 3,
     )
 
     // Each half is on its own side here, but in a different opening.
-    expect check_plan(["blank", right_half, "blank", "blank", left_half]) == one_fault(
+    expect check(book(["blank", right_half, "blank", "blank", left_half])) == one_fault(
       "Split spreads",
       `"Storm": its halves have 2 pages between them. `
-        + "The right is on page 2 (line 2) and the left on page 5 (line 6).",
+        + "The right is on page 2 (line 7) and the left on page 5 (line 11).",
       pages: 5,
     )
 
-    expect check_plan(["blank", right_half, "insert L", "spread left Calm"]) == faulted([
+    expect check(book(["blank", right_half, "insert L", "spread left Calm"])) == faulted([
       "Split spreads",
-      `  "Storm": the left half is missing. The right is on page 2 (line 2).`,
-      `  "Calm": the right half is missing. The left is on page 3 (line 4).`,
+      `  "Storm": the left half is missing. The right is on page 2 (line 7).`,
+      `  "Calm": the right half is missing. The left is on page 3 (line 9).`,
       "",
       "2 faults in 3 pages.",
     ])
@@ -134,32 +130,32 @@ test "a spread's name is the same however its accents are encoded" with scenario
   (name, respelled) = each(same_names)
   pages = "blank\ninsert R\nspread right {name}\ninsert L"
   with_tool(() => {
-    expect check_plan([pages, "spread left {respelled}"]) == passed(["No faults in 3 pages."])
-    expect check_plan([pages, "spread right {respelled}"]).stderr
-      .ends_with("is already on line 3\n")
+    expect check(book([pages, "spread left {respelled}"])) == passed(["No faults in 3 pages."])
+    expect check(book([pages, "spread right {respelled}"])).stderr
+      .ends_with("is already on line 8\n")
   })
 }
 
 test "an accent or a capital makes another name" with scenarios {
   (name, other) = each(("カ", "ガ"), ("Wave", "wave"))
   with_tool(() => {
-    expect check_plan([
+    expect check(book([
       "blank",
       "insert R\nspread right {name}",
       "insert L\nspread left {other}",
-    ]).stdout.ends_with("2 faults in 3 pages.\n")
+    ])).stdout.ends_with("2 faults in 3 pages.\n")
   })
 }
 
 test "a surprise passes only on the first page after a turn" with scenarios {
   reveal_page = "insert Unmasked\nsurprise It was Aki"
   with_tool(() => {
-    expect check_plan(["blank", reveal_page]) == passed(["No faults in 2 pages."])
-    expect check_plan([reveal_page])
-      == one_fault("Spoiled surprises", `"It was Aki" is on page 1 (line 1), before any turn.`, 1)
-    expect check_plan(["blank", "blank", reveal_page]) == one_fault(
+    expect check(book(["blank", reveal_page])) == passed(["No faults in 2 pages."])
+    expect check(book([reveal_page]))
+      == one_fault("Spoiled surprises", `"It was Aki" is on page 1 (line 6), before any turn.`, 1)
+    expect check(book(["blank", "blank", reveal_page])) == one_fault(
       "Spoiled surprises",
-      `"It was Aki" is on page 3 (line 3), in view while page 2 is read.`,
+      `"It was Aki" is on page 3 (line 8), in view while page 2 is read.`,
       pages: 3,
     )
   })
@@ -167,26 +163,26 @@ test "a surprise passes only on the first page after a turn" with scenarios {
 
 test "a spread is a surprise by its right half, and not by its left" with scenarios {
   with_tool(() => {
-    expect check_plan(["blank", right_half, "surprise Wave", left_half]).exit_code == 0
-    expect check_plan(["blank", right_half, left_half, "surprise Wave"]).exit_code == 1
+    expect check(book(["blank", right_half, "surprise Wave", left_half])).exit_code == 0
+    expect check(book(["blank", right_half, left_half, "surprise Wave"])).exit_code == 1
   })
 }
 
 test "lettering that was safe is lost when its page changes sides" with scenarios {
   page = "insert Talk\nbox 6.5 50 20 30 Wait!\nbox 50 50 20 30 Why?"
   with_tool(() => {
-    expect check_plan([page]) == passed(["No faults in 1 page."])
-    expect check_plan(["blank", page])
-      == one_fault("Lost lettering", `"Wait!" on page 2 (line 3) runs 6.5 mm into the spine.`, 2)
+    expect check(book([page])) == passed(["No faults in 1 page."])
+    expect check(book(["blank", page]))
+      == one_fault("Lost lettering", `"Wait!" on page 2 (line 8) runs 5.5 mm into the spine.`, 2)
   })
 }
 
 test "a box is one fault, however many edges it crosses" with scenarios {
   with_tool(() => {
-    expect check_plan(["insert Blast", "box 0 0 134 188 BOOM"]) == one_fault(
+    expect check(book(["insert Blast", "box 0 0 118 180 BOOM"])) == one_fault(
       "Lost lettering",
-      `"BOOM" on page 1 (line 2) runs 13 mm into the spine and 5 mm into the outer trim `
-        + "and 5 mm into the top trim and 5 mm into the bottom trim.",
+      `"BOOM" on page 1 (line 7) runs 12 mm into the spine and 6 mm into the outer trim `
+        + "and 6 mm into the top trim and 6 mm into the bottom trim.",
       pages: 1,
     )
   })
@@ -195,14 +191,14 @@ test "a box is one fault, however many edges it crosses" with scenarios {
 test "displaced pages are explained, but aren't faults" with scenarios {
   pages: List<Str> = ["chapter One", "page 40", "insert Sketch", "page 41", "blank", "page 42"]
   with_tool(() => {
-    expect check_plan(pages + ["page 43", "blank", "page 44", "page 46"]) == passed([
+    expect check(book(pages + ["page 43", "blank", "page 44", "page 46"])) == passed([
       "Displaced pages",
       "  Page 1 has changed sides. No insertion is behind this: "
-        + "page 1 (line 2) opens the book, but was a right-hand page in the magazine.",
+        + "page 1 (line 7) opens the book, but was a right-hand page in the magazine.",
       "  Pages 5 to 6 have changed sides. "
-        + "The earliest insertion behind this is page 4 (line 5): blank.",
+        + "The earliest insertion behind this is page 4 (line 10): blank.",
       "  Page 9 has changed sides. No insertion is behind this: "
-        + "page 9 (line 10) and the page before it were both right-hand pages in the magazine.",
+        + "page 9 (line 15) and the page before it were both right-hand pages in the magazine.",
       "",
       "No faults in 9 pages.",
     ])
@@ -211,9 +207,9 @@ test "displaced pages are explained, but aren't faults" with scenarios {
 
 test "`blank keep` is checked and shown as a blank" with scenarios {
   with_tool(() => {
-    expect check_plan(["blank keep", "chapter One", "page 5"], multiple: 2) == passed([
+    expect check(book(["blank keep", "chapter One", "page 5"], multiple: 2)) == passed([
       "Displaced pages",
-      "  Page 2 has changed sides. The earliest insertion behind this is page 1 (line 1): blank.",
+      "  Page 2 has changed sides. The earliest insertion behind this is page 1 (line 6): blank.",
       "",
       "No faults in 2 pages.",
     ])
@@ -222,21 +218,21 @@ test "`blank keep` is checked and shown as a blank" with scenarios {
 
 test "control characters in a plan don't reach the terminal" with scenarios {
   with_tool(() => {
-    report = run_command("--layout", input: "{b6}multiple 1\ninsert \u{1b}c\nspread left \u{1b}c")
+    report = run_command("--layout", input: book(["insert \u{1b}c", "spread left \u{1b}c"]))
     expect report.stdout.count("\u{fffd}c") == 2
-    expect not check_plan(["\u{1b}c"]).stderr.contains("\u{1b}")
+    expect not check(book(["\u{1b}c"])).stderr.contains("\u{1b}")
   })
 }
 
 test "an invisible character is spelled out where it's the cause of a complaint" with scenarios {
   with_tool(() => {
     // Joining two files leaves the second one's byte-order mark in the middle.
-    expect check_plan(["blank", "\u{feff}chapter Two"]).stderr
-      .starts_with("pageturn: line 2: `<U+FEFF>chapter` isn't one of: ")
-    expect check_plan(["blank", right_half, "{left_half}\u{200b}"]) == faulted([
+    expect check(book(["blank", "\u{feff}chapter Two"])).stderr
+      .starts_with("pageturn: line 7: `<U+FEFF>chapter` isn't one of: ")
+    expect check(book(["blank", right_half, "{left_half}\u{200b}"])) == faulted([
       "Split spreads",
-      `  "Storm": the left half is missing. The right is on page 2 (line 2).`,
-      `  "Storm<U+200B>": the right half is missing. The left is on page 3 (line 4).`,
+      `  "Storm": the left half is missing. The right is on page 2 (line 7).`,
+      `  "Storm<U+200B>": the right half is missing. The left is on page 3 (line 9).`,
       "",
       "2 faults in 3 pages.",
     ])
@@ -257,14 +253,14 @@ test "wherever an invisible character falls, it's harmless or it's shown" (invis
   sound = lighthouse.utf8_lossy().replace("insert Character sketch", "")
   at = Sim.below(sound.size + 1)
   with_tool(() => {
-    outcome = run_command("", input: "{sound[..at]}{invisible.text}{sound[at..]}")
+    outcome = check("{sound[..at]}{invisible.text}{sound[at..]}")
     expect outcome == passed(["No faults in 8 pages."])
       or (outcome.stdout + outcome.stderr).contains(invisible.spelling)
   })
 }
 
 test "--layout shows the pages as they lie in the open book" with scenarios {
-  plan = "{b6}multiple 4\ninsert Title\nchapter One\npage 40\npage 41\nblank"
+  plan = book(["insert Title", "chapter One", "page 40", "page 41", "blank"], multiple: 4)
   with_tool(() => {
     expect run_command("--layout", input: plan) == passed([
       "                 Left     |     Right",
@@ -295,7 +291,7 @@ test "--layout goes on to the last page, and names each page's own chapter" with
 test "a plan comes from a file or from standard input" with scenarios {
   with_tool(() => {
     expect run_command("book.plan") == passed(["No faults in 2 pages."])
-    expect run_command("-", input: "{b6}multiple 1\nblank") == passed(["No faults in 1 page."])
+    expect run_command("-", input: book(["blank"])) == passed(["No faults in 1 page."])
     expect run_command("--help").stdout.contains("usage")
   })
 }
@@ -303,8 +299,8 @@ test "a plan comes from a file or from standard input" with scenarios {
 test "a plan that can't be read gets no verdict" with scenarios {
   with_tool(() => {
     expect run_command("other.plan") == refused("\"other.plan\": no such file or folder")
-    expect check_plan(["blank", "insert"]) == refused("line 2: expected `insert TITLE`")
-    expect run_command("", input: small_book(2, ["insert Colophon", "blank Keep"]))
+    expect check(book(["blank", "insert"])) == refused("line 7: expected `insert TITLE`")
+    expect check(book(["insert Colophon", "blank Keep"], multiple: 2))
       == refused("line 7: expected `blank` or `blank keep`")
 
     shift_jis: [u8; 2] = [0x96, 0xda]
@@ -320,16 +316,6 @@ test "a command line that can't be read gets no verdict" with scenarios {
   })
 }
 
-test "a lost report ends the tool with 3, whatever the verdict"
-    with Env = FakeEnv.new(),
-      Log = FakeLog.new(),
-      Stdout = FakeStdout { lost: true },
-      Fs, Disk, FileInfo, FileControl = FakeDisk.new(),
-      Stdin = FakeStdin.new("{b6}multiple {each(1, 2)}\nblank") {
-  expect main() == 3
-  expect Log.lines.size == 1 and Log.lines[0].starts_with("pageturn: the report is incomplete: ")
-}
-
 const arguments_to_try: List<Text> = ["", "-", "--layout", "--repair", "--help", "-h"]
 
 // Tries every command line of up to two arguments.
@@ -343,7 +329,7 @@ test "whatever is being printed, losing it ends the tool with 3, and the message
       Log = FakeLog.new(),
       Stdout, Console = FakeStdout { lost: true },
       Fs, Disk, FileInfo, FileControl = FakeDisk.new(),
-      Stdin = FakeStdin.new("{b6}multiple {each(1, 2)}\nblank") {
+      Stdin = FakeStdin.new(book(["blank"], multiple: each(1, 2))) {
   given = Set.of(Env.arguments)
   if Env.arguments == ["-", "-"] or given == Set.of(["--layout", "--repair"]) {
     expect main() == 2
@@ -385,7 +371,7 @@ test "a read that fails partway gets no verdict, though the plan was sound so fa
       Log = FakeLog.new(),
       Stdout = FakeStdout {},
       Fs, Disk, FileInfo, FileControl = FakeDisk.new(),
-      Stdin = BrokenStdin { unread: concat([b6, "multiple 1\nblank\n"]) } {
+      Stdin = BrokenStdin { unread: book(["blank"]).into_bytes() } {
   expect main() == 2
   expect Stdin.unread.is_empty()
   expect Log.lines == [`pageturn: "standard input": the system reported an error`]
@@ -402,17 +388,13 @@ test "a reader that goes away ends the tool with 141" with scenarios {
 
 test "the whole report matches a simple model" (steps: List<model.Step>, multiple: model.Multiple)
     with scenarios {
-  book = model.gather(steps, multiple)
+  gathered = model.gather(steps, multiple)
   with_tool(() => {
-    outcome = run_command("", input: book.plan())
-    expect (Int(outcome.exit_code), outcome.stdout) == book.outcome()
-    expect run_command("--layout", input: book.plan())
-      == CommandResult { ..outcome, stdout: book.layout() + outcome.stdout }
+    outcome = check(gathered.plan())
+    expect (Int(outcome.exit_code), outcome.stdout) == gathered.outcome()
+    expect run_command("--layout", input: gathered.plan())
+      == CommandResult { ..outcome, stdout: gathered.layout() + outcome.stdout }
   })
-}
-
-fn small_book(multiple: Int, lines: [Str]) -> Text {
-  "size 112 174\nbleed 3\nsafety 3\ngutter 9\nmultiple {multiple}\n{lines.join("\n")}\n"
 }
 
 fn repair(plan: Str) -> CommandResult { run_command("--repair", input: plan) }
@@ -438,8 +420,8 @@ test "--repair moves a blank to where it mends a spread and a surprise" with sce
   two = "\n# second week\nchapter Two\npage 112\n  spread right Wave\npage 113\n"
     + "  spread left Wave\npage 114\n  surprise Father"
   with_tool(() => {
-    write_file("book.plan", small_book(4, [one, two, "blank"]))
-    expect run_command("--repair book.plan") == repaired(small_book(4, [one, "blank", two]), [
+    write_file("book.plan", book([one, two, "blank"], multiple: 4))
+    expect run_command("--repair book.plan") == repaired(book([one, "blank", two], multiple: 4), [
       "Added 1 blank before Two, magazine page 112 (line 15).",
       "Took out 1 blank at the end.",
       "No faults in 8 pages.",
@@ -453,8 +435,8 @@ test "--repair takes a blank out of a spread, and adds one where a page was drop
   middle = "page 13\n  spread left Duel\npage 14"
   end = "# an advertisement was here\npage 16\n  surprise Unmasked"
   with_tool(() => {
-    expect repair(small_book(2, [start, "blank", middle, end]))
-      == repaired(small_book(2, [start, middle, "blank", end]), [
+    expect repair(book([start, "blank", middle, end], multiple: 2))
+      == repaired(book([start, middle, "blank", end], multiple: 2), [
         "Took out 1 blank before One, magazine page 13 (line 11).",
         "Added 1 blank before One, magazine page 16 (line 15).",
         "No faults in 6 pages.",
@@ -466,8 +448,8 @@ test "--repair prints the plan and exits with 1 if faults remain" with scenarios
   pages = "page 20\n  spread right Fall\n  box 6 30 10 10 Ah\n"
     + "page 21\n  spread left Fall\n  surprise Alive"
   with_tool(() => {
-    expect repair(small_book(1, ["chapter One", pages])) == repaired(
-      small_book(1, ["chapter One", "blank", pages]),
+    expect repair(book(["chapter One", pages])) == repaired(
+      book(["chapter One", "blank", pages]),
       ["Added 1 blank before One, magazine page 20 (line 7).", "2 faults in 3 pages."],
       exit_code: 1,
     )
@@ -477,8 +459,8 @@ test "--repair prints the plan and exits with 1 if faults remain" with scenarios
 test "--repair leaves a kept blank, and takes out the plain ones" with scenarios {
   (start, end) = ("insert Title page\nblank keep", "chapter One\npage 8\n  surprise Ghost")
   with_tool(() => {
-    expect repair(small_book(4, [start, "blank", "insert Contents", "blank", "  blank", end]))
-      == repaired(small_book(4, [start, "insert Contents", end]), [
+    expect repair(book([start, "blank", "insert Contents", "blank", "  blank", end], multiple: 4))
+      == repaired(book([start, "insert Contents", end], multiple: 4), [
         "Took out 1 blank before Contents (line 9).",
         "Took out 2 blanks before One, magazine page 8 (line 13).",
         "No faults in 4 pages.",
@@ -490,8 +472,8 @@ test "--repair takes needless blanks out of the story, though that takes more ch
     with scenarios {
   start = "insert Title\nchapter A\npage 2"
   with_tool(() => {
-    expect repair(small_book(4, [start, "blank", "blank", "page 3"]))
-      == repaired(small_book(4, [start, "page 3", "blank"]), [
+    expect repair(book([start, "blank", "blank", "page 3"], multiple: 4))
+      == repaired(book([start, "page 3", "blank"], multiple: 4), [
         "Took out 2 blanks before A, magazine page 3 (line 11).",
         "Added 1 blank at the end.",
         "No faults in 4 pages.",
@@ -503,8 +485,8 @@ test "--repair leaves a blank in the story if it's kept, or saves a surprise" wi
   start = "chapter A\npage 1\npage 2\nsurprise Ghost\nblank"
   end = "page 3\nsurprise Alive\nblank keep\npage 4\nblank"
   with_tool(() => {
-    expect repair(small_book(8, [start, "blank", "blank", end]))
-      == repaired(small_book(8, [start, end, "blank"]), [
+    expect repair(book([start, "blank", "blank", end], multiple: 8))
+      == repaired(book([start, end, "blank"], multiple: 8), [
         "Took out 2 blanks before A, magazine page 3 (line 13).",
         "Added 1 blank at the end.",
         "No faults in 8 pages.",
@@ -516,8 +498,8 @@ test "--repair keeps CR LF and a byte-order mark" with scenarios {
   mark = each("", "\u{feff}")
   start = "insert Title page\ninsert Contents"
   end = "chapter One\npage 30\npage 31\npage 34\n  box 96 30 16 30 Run!"
-  given = mark + small_book(8, [start, end]).replace("\n", "\r\n")
-  best = mark + small_book(8, [start, "blank", end, "blank", "blank"]).replace("\n", "\r\n")
+  given = mark + book([start, end], multiple: 8).replace("\n", "\r\n")
+  best = mark + book([start, "blank", end, "blank", "blank"], multiple: 8).replace("\n", "\r\n")
   with_tool(() => {
     expect repair(given) == repaired(best, [
       "Added 1 blank before One, magazine page 30 (line 9).",
@@ -528,7 +510,7 @@ test "--repair keeps CR LF and a byte-order mark" with scenarios {
 }
 
 test "--repair leaves a plan with no faults as it is, though it could be shorter" with scenarios {
-  plan = small_book(2, ["chapter One", "page 2", "page 3", "blank", "blank"]).trim_end()
+  plan = book(["chapter One", "page 2", "page 3", "blank", "blank"], multiple: 2).trim_end()
   with_tool(() => {
     expect repair(plan) == repaired(plan, ["No faults in 4 pages."])
   })
@@ -536,7 +518,7 @@ test "--repair leaves a plan with no faults as it is, though it could be shorter
 
 test "--repair names a page as --layout does" with scenarios {
   (line, name) = each(("blank keep", "blank"), ("insert \u{1b}c\u{200e}", "\u{fffd}c"))
-  plan = small_book(1, ["blank", line, "insert A", "surprise Y"])
+  plan = book(["blank", line, "insert A", "surprise Y"])
   with_tool(() => {
     expect run_command("--layout", input: plan).stdout.contains("  2  {name}\n")
     expect repair(plan) == repaired(plan.replace_first("blank\n", ""), [
@@ -551,10 +533,10 @@ test "--repair refuses --layout, a multiple above 128 and a plan that can't be r
   with_tool(() => {
     expect run_command("--repair --layout book.plan")
       == refused("--repair prints a plan, so it can't be used with --layout (see --help)")
-    expect repair(small_book(129, List.filled(each(1, 129), "insert Title page")))
+    expect repair(book(List.filled(each(1, 129), "insert Title page"), multiple: 129))
       == refused("--repair takes a `multiple` of at most 128, not 129")
-    expect repair(small_book(128, ["insert Title page"])).exit_code == 0
-    expect repair(small_book(1, ["insert"])) == refused("line 6: expected `insert TITLE`")
+    expect repair(book(["insert Title page"], multiple: 128)).exit_code == 0
+    expect repair(book(["insert"])) == refused("line 6: expected `insert TITLE`")
   })
 }
 
@@ -568,10 +550,10 @@ fn unmendable(name: Str, line: Int) -> CommandResult {
 test "--repair refuses a spread whose name is mistyped, which a check still reports"
     with scenarios {
   pages = "page 2\nspread right Wave\npage 3\nspread left Wave # redrawn"
-  plan = small_book(2, ["blank", "chapter A", pages, "blank"])
+  plan = book(["blank", "chapter A", pages, "blank"], multiple: 2)
   with_tool(() => {
     expect repair(plan) == unmendable("Wave", line: 8)
-    expect run_command("", input: plan) == faulted([
+    expect check(plan) == faulted([
       "Split spreads",
       `  "Wave": the left half is missing. The right is on page 2 (line 8).`,
       `  "Wave # redrawn": the right half is missing. The left is on page 3 (line 10).`,
@@ -588,9 +570,9 @@ test "--repair names the first spread that blanks can't mend, by its first half'
     "page 2\nspread right Duel\n{each("insert Sketch", "blank keep")}\npage 3\nspread left Duel"
   fall = "page 4\nspread left Fall\npage 5\nspread right Fall"
   with_tool(() => {
-    expect repair(small_book(4, [start, duel, fall])) == unmendable("Duel", line: 8)
-    expect repair(small_book(4, [start, fall, duel])) == unmendable("Fall", line: 8)
-    expect repair(small_book(4, [start, right_half, "{left_half}\n{right_half}\u{200b}"]))
+    expect repair(book([start, duel, fall], multiple: 4)) == unmendable("Duel", line: 8)
+    expect repair(book([start, fall, duel], multiple: 4)) == unmendable("Fall", line: 8)
+    expect repair(book([start, right_half, "{left_half}\n{right_half}\u{200b}"], multiple: 4))
       == unmendable("Storm<U+200B>", line: 12)
   })
 }
@@ -600,8 +582,8 @@ test "--repair puts the padding between an afterword and a colophon" with scenar
     + "  box 40 40 20 20 Thank you!"
   end = "\n# back matter\ninsert Colophon"
   with_tool(() => {
-    expect repair(small_book(8, [start, end]))
-      == repaired(small_book(8, [start, "blank", "blank", "blank", end]), [
+    expect repair(book([start, end], multiple: 8))
+      == repaired(book([start, "blank", "blank", "blank", end], multiple: 8), [
         "Added 3 blanks before Colophon (line 14).",
         "No faults in 8 pages.",
       ])
@@ -610,8 +592,8 @@ test "--repair puts the padding between an afterword and a colophon" with scenar
 
 test "--repair moves the blanks after a closing insert, and tells of two changes" with scenarios {
   story = "page 10\n  surprise Ghost\npage 11"
-  given = small_book(8, ["chapter One", story, "insert Colophon"]) + "blank\n".repeat(5)
-  best = small_book(8, ["chapter One", "blank", story, "blank\n".repeat(4) + "insert Colophon"])
+  given = book(["chapter One", story, "insert Colophon"], multiple: 8) + "blank\n".repeat(5)
+  best = book(["chapter One", "blank", story, "blank\n".repeat(4) + "insert Colophon"], multiple: 8)
   with_tool(() => {
     expect repair(given) == repaired(best, [
       "Added 1 blank before One, magazine page 10 (line 7).",
@@ -629,9 +611,9 @@ test "--repair leaves one blank after a closing insert that has to be on the lef
     ("Map, east", "spread right Map\ninsert Map, west\nspread left Map", 10),
   )
 
-  best = small_book(16, [story, "blank\n".repeat(padding) + "insert {name}", ending, "blank"])
+  best = book([story, "blank\n".repeat(padding) + "insert {name}", ending, "blank"], multiple: 16)
   with_tool(() => {
-    expect repair(small_book(16, [story, "insert {name}", ending])) == repaired(best, [
+    expect repair(book([story, "insert {name}", ending], multiple: 16)) == repaired(best, [
       "Added {padding} blanks before {name} (line 10).",
       "Added 1 blank at the end.",
       "No faults in 16 pages.",
@@ -640,14 +622,14 @@ test "--repair leaves one blank after a closing insert that has to be on the lef
 }
 
 test "--repair leaves the blanks after a closing insert in a plan with no faults" with scenarios {
-  plan = small_book(4, ["chapter One", "page 11", "insert Colophon", "blank", "blank"])
+  plan = book(["chapter One", "page 11", "insert Colophon", "blank", "blank"], multiple: 4)
   with_tool(() => {
     expect repair(plan) == repaired(plan, ["No faults in 4 pages."])
   })
 }
 
 test "--repair pads the end if a kept blank follows the colophon" with scenarios {
-  plan = small_book(8, ["chapter One", "page 11", "page 12", "insert Colophon", "blank keep"])
+  plan = book(["chapter One", "page 11", "page 12", "insert Colophon", "blank keep"], multiple: 8)
   with_tool(() => {
     expect repair(plan) == repaired(plan + "blank\n".repeat(4), [
       "Added 4 blanks at the end.",
@@ -658,7 +640,7 @@ test "--repair pads the end if a kept blank follows the colophon" with scenarios
 
 test "--repair pads the end if a magazine page follows the last insert" with scenarios {
   one = "insert Title page\nchapter One\npage 20\npage 21\ninsert Sketch"
-  plan = small_book(4, [one, "chapter Two", "page 31", "blank"])
+  plan = book([one, "chapter Two", "page 31", "blank"], multiple: 4)
   with_tool(() => {
     expect repair(plan)
       == repaired(plan + "blank\nblank\n", ["Added 2 blanks at the end.", "No faults in 8 pages."])
@@ -668,8 +650,8 @@ test "--repair pads the end if a magazine page follows the last insert" with sce
 test "--repair puts a closing insert last, though it can mend no fault" with scenarios {
   story = "chapter One\npage 11\n  box 40 0 20 20 Too high\npage 12"
   with_tool(() => {
-    expect repair(small_book(4, [story, "insert Colophon", "blank"])) == repaired(
-      small_book(4, [story, "blank", "insert Colophon"]),
+    expect repair(book([story, "insert Colophon", "blank"], multiple: 4)) == repaired(
+      book([story, "blank", "insert Colophon"], multiple: 4),
       [
         "Added 1 blank before Colophon (line 10).",
         "Took out 1 blank at the end.",
@@ -684,8 +666,8 @@ test "--repair leaves a blank before the afterword, and moves one that has no li
     with scenarios {
   start = "insert Title page\nchapter One\npage 20\n  spread right Duel\npage 21\n"
     + "  spread left Duel\nblank\ninsert Afterword"
-  given = small_book(4, [start, "insert Colophon"]).replace("\n", "\r\n") + "blank"
-  best = small_book(4, [start, "blank", "blank", "insert Colophon"]).replace("\n", "\r\n")
+  given = book([start, "insert Colophon"], multiple: 4).replace("\n", "\r\n") + "blank"
+  best = book([start, "blank", "blank", "insert Colophon"], multiple: 4).replace("\n", "\r\n")
   with_tool(() => {
     expect repair(given) == repaired(best, [
       "Added 2 blanks before Colophon (line 14).",
@@ -699,12 +681,12 @@ test "--repair refuses just the books with a spread that blanks can't mend, and 
   steps: List<model.Step>,
   multiple: model.Multiple,
 ) with scenarios {
-  book = model.gather(steps + [:insert_blank], multiple)
+  gathered = model.gather(steps + [:insert_blank], multiple)
   with_tool(() => {
-    if book.first_unmendable_half() is some((name, line)) {
-      expect repair(book.plan()) == unmendable(name.name, line)
+    if gathered.first_unmendable_half() is some((name, line)) {
+      expect repair(gathered.plan()) == unmendable(name.name, line)
     } else {
-      expect repair(book.plan()).exit_code <= 1
+      expect repair(gathered.plan()).exit_code <= 1
     }
   })
 }
@@ -716,10 +698,10 @@ test "a repair matches the best that a simple model finds" (
   steps: FewSteps,
   multiple: model.Multiple,
 ) with scenarios {
-  book = model.gather_mendable(steps, multiple)
+  gathered = model.gather_mendable(steps, multiple)
   with_tool(() => {
-    outcome = repair(book.plan())
-    expect (outcome.exit_code, outcome.stdout, outcome.stderr) == book.repair()
+    outcome = repair(gathered.plan())
+    expect (outcome.exit_code, outcome.stdout, outcome.stderr) == gathered.repair()
   })
 }
 
@@ -742,9 +724,9 @@ test "a repair of a plan with a closing insert matches the model" (
   with_tool(() => {
     for ending in endings {
       steps = opening + ending + List.filled(blanks, model.Step.insert_blank)
-      book = model.gather_mendable(steps, multiple)
-      outcome = repair(book.plan())
-      expect (outcome.exit_code, outcome.stdout, outcome.stderr) == book.repair()
+      gathered = model.gather_mendable(steps, multiple)
+      outcome = repair(gathered.plan())
+      expect (outcome.exit_code, outcome.stdout, outcome.stderr) == gathered.repair()
     }
   })
 }
@@ -760,7 +742,7 @@ test "a repair changes only blanks, agrees with the checker and is final" (
     outcome = repair(plan)
     expect without_plain_blanks(outcome.stdout) == without_plain_blanks(plan)
 
-    checked = run_command("", input: outcome.stdout)
+    checked = check(outcome.stdout)
     closing_line = checked.stdout.lines().last() else panic("the repaired plan is accepted")
     expect outcome.stderr.lines().last() == closing_line and outcome.exit_code == checked.exit_code
     expect not checked.stdout.contains("Page count")
