@@ -16,3 +16,12 @@ pub fn book(lines: [Str], multiple: Int = 1) -> Text { "{figures(multiple)}{line
 pub fn read_book(lines: Str, multiple: Int = 1) -> Plan {
   read_plan(book(["chapter One", lines.replace(",", "\n")], multiple))
 }
+
+// The two pages of a spread, which take two lines each.
+pub const right_half = "insert R\nspread right Storm"
+pub const left_half = "insert L\nspread left Storm"
+
+const lighthouse_file: [u8] = embed "../examples/lighthouse.plan"
+
+// The example that README.md shows.
+pub fn lighthouse() -> Text { lighthouse_file.utf8_lossy() }
