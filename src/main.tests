@@ -25,6 +25,8 @@ test "a plan that can't be read gets no verdict" with scenarios {
     expect check(book(["blank", "insert"])) == refused("line 7: expected `insert TITLE`")
     expect check(book(["insert Colophon", "blank Keep"], multiple: 2))
       == refused("line 7: expected `blank` or `blank keep`")
+    expect check(book(["insert Title", "blank keep", "spread right Map"], multiple: 2))
+      == refused("line 8: `spread` has to follow the `page` or `insert` that it's on")
 
     shift_jis: [u8; 2] = [0x96, 0xda]
     write_file("old.plan", shift_jis)

@@ -33,6 +33,34 @@ test "one inserted sketch is behind all four faults of the example" with scenari
   })
 }
 
+test "a report lists each kind of fault in turn, and names the first of two insertions"
+    with scenarios {
+  front = "insert Title\ninsert Sketch\nchapter One"
+  duel = "page 10\nspread right Duel\npage 11\nspread left Duel\nbox 7.5 4 20 20 Now!"
+  with_tool(() => {
+    expect check(book([front, duel, "page 12", "surprise Unmasked"], multiple: 4)) == faulted([
+      "Split spreads",
+      `  "Duel": a page turn comes between its halves. `
+        + "The right is on page 3 (line 9) and the left on page 4 (line 11).",
+      "",
+      "Spoiled surprises",
+      `  "Unmasked" is on page 5 (line 14), in view while page 4 is read.`,
+      "",
+      "Lost lettering",
+      `  "Now!" on page 4 (line 13) runs 4.5 mm into the spine and 2 mm into the top trim.`,
+      "",
+      "Page count",
+      "  5 isn't a multiple of 4. Add 3 at the end, or take out 1.",
+      "",
+      "Displaced pages",
+      "  Pages 3 to 5 have changed sides. "
+        + "The earliest insertion behind this is page 1 (line 6): Title.",
+      "",
+      "4 faults in 5 pages.",
+    ])
+  })
+}
+
 test "every kind of page counts toward the printer's multiple" with scenarios {
   pages: List<Str> = ["insert Title", "chapter One", "page 2", "page 3", "blank"]
   with_tool(() => {
@@ -111,6 +139,26 @@ test "a spread's name is the same however its accents are encoded" with scenario
   })
 }
 
+test "split spreads are listed in reading order, under their composed names" with scenarios {
+  map = "insert West\nspread left Map\ninsert East\nspread right Map"
+  tide = "insert Ebb\nspread right La mar\u{e9}e\nblank\nblank keep\n"
+    + "insert Flow\nspread left La mare\u{301}e"
+  with_tool(() => {
+    expect check(book(["insert Title", "surprise Cold open", map, tide])) == faulted([
+      "Split spreads",
+      `  "Map": the left half is read first. `
+        + "The right is on page 3 (line 10) and the left on page 2 (line 8).",
+      "  \"La mar\u{e9}e\": its halves have 2 pages between them. "
+        + "The right is on page 4 (line 12) and the left on page 7 (line 16).",
+      "",
+      "Spoiled surprises",
+      `  "Cold open" is on page 1 (line 6), before any turn.`,
+      "",
+      "3 faults in 7 pages.",
+    ])
+  })
+}
+
 test "an accent or a capital makes another name" with scenarios {
   (name, other) = each(("カ", "ガ"), ("Wave", "wave"))
   with_tool(() => {
@@ -160,6 +208,22 @@ test "a box is one fault, however many edges it crosses" with scenarios {
         + "and 6 mm into the top trim and 6 mm into the bottom trim.",
       pages: 1,
     )
+  })
+}
+
+test "lettering may fill all that can be read of a page, even a displaced one" with scenarios {
+  one = "chapter One\npage 20\nbox 6 6 100 168 Fills a left page"
+  two = "chapter Two\npage 30\nbox 12 6 100 168 Fills a right page\npage 32\npage 33"
+  with_tool(() => {
+    expect run_command("-", input: book([one, two])) == passed([
+      "Displaced pages",
+      "  Page 1 has changed sides. No insertion is behind this: "
+        + "page 1 (line 7) opens the book, but was a right-hand page in the magazine.",
+      "  Pages 3 to 4 have changed sides. No insertion is behind this: "
+        + "page 3 (line 12) and the page before it were both right-hand pages in the magazine.",
+      "",
+      "No faults in 4 pages.",
+    ])
   })
 }
 

@@ -17,6 +17,17 @@ test "--repair puts the padding between an afterword and a colophon" with scenar
   })
 }
 
+test "--repair pads a closing story of several inserts before its last page" with scenarios {
+  start = "insert Title\nchapter A\npage 2\npage 3\ninsert Bonus 1\ninsert Bonus 2"
+  with_tool(() => {
+    expect repair(book([start, "insert Bonus 3"], multiple: 8))
+      == repaired(book([start, "blank", "blank", "insert Bonus 3"], multiple: 8), [
+        "Added 2 blanks before Bonus 3 (line 12).",
+        "No faults in 8 pages.",
+      ])
+  })
+}
+
 test "--repair moves the blanks after a closing insert, and tells of two changes" with scenarios {
   story = "page 10\n  surprise Ghost\npage 11"
   given = book(["chapter One", story, "insert Colophon"], multiple: 8) + "blank\n".repeat(5)

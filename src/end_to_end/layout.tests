@@ -32,3 +32,19 @@ test "--layout goes on to the last page, and names each page's own chapter" with
     ]
   })
 }
+
+test "--layout shows a kept blank as a blank, and a colophon facing the back cover" with scenarios {
+  one = "insert Title\nchapter One\npage 40\npage 41\nblank keep"
+  with_tool(() => {
+    write_file("book.plan", book([one, "chapter Two", "page 7", "insert Colophon"], multiple: 2))
+    expect run_command("--layout book.plan") == passed([
+      "                 Left     |     Right",
+      "                Title  1  |     (front cover)",
+      "One, magazine page 41  3  |  2  One, magazine page 40",
+      " Two, magazine page 7  5  |  4  blank",
+      "         (back cover)     |  6  Colophon",
+      "",
+      "No faults in 6 pages.",
+    ])
+  })
+}

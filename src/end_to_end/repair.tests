@@ -57,6 +57,21 @@ test "--repair prints the plan and exits with 1 if faults remain" with scenarios
   })
 }
 
+test "--repair moves every page to the other side, if that saves pages" with scenarios {
+  story = "chapter A\npage 2\nbox 40 0 20 20 High\npage 3\npage 4\npage 5"
+  with_tool(() => {
+    expect repair("\u{feff}" + book(["blank", story, "blank"], multiple: 2)) == repaired(
+      "\u{feff}" + book([story], multiple: 2),
+      [
+        "Took out 1 blank before A, magazine page 2 (line 8).",
+        "Took out 1 blank at the end.",
+        "1 fault in 4 pages.",
+      ],
+      exit_code: 1,
+    )
+  })
+}
+
 test "--repair leaves a kept blank, and takes out the plain ones" with scenarios {
   (start, end) = ("insert Title page\nblank keep", "chapter One\npage 8\n  surprise Ghost")
   with_tool(() => {
@@ -156,5 +171,13 @@ test "--repair names the first spread that blanks can't mend, by its first half'
     expect repair(book([start, fall, duel], multiple: 4)) == unmendable("Fall", line: 8)
     expect repair(book([start, right_half, "{left_half}\n{right_half}\u{200b}"], multiple: 4))
       == unmendable("Storm<U+200B>", line: 12)
+  })
+}
+
+test "--repair tells of a multiple above 128 before a spread that blanks can't mend"
+    with scenarios {
+  with_tool(() => {
+    expect repair(book(["insert Title", "insert East", "spread right Map"], multiple: 130))
+      == refused("--repair takes a `multiple` of at most 128, not 130")
   })
 }
