@@ -24,14 +24,12 @@ pub type Step =
 // Boxes are 2 mm wide and 3 mm high. The trimmed page runs from 1 to 10 across and 1 to 11 down.
 const printer: List<Str> = ["size 9 10", "bleed 1", "safety 1", "gutter 3", "chapter Part 1"]
 
-data Sheet {
-  line: Int,
-  title: Text,
-  was_right: Bool? = none,
-  half: (Name, Bool)? = none,
-  marks: Marks = Marks {},
-  origin: (Int, Int)? = none,  // the chapter and the magazine's number
-}
+// Where a magazine page was first printed.
+data Origin { chapter: Int, number: Int }
+
+type Kind = magazine(Origin) | insert | blank | kept_blank
+
+data Sheet { line: Int, kind: Kind, half: (Name, Bool)? = none, marks: Marks = Marks {} }
 
 pub type Book {
   lines: List<Text>,
@@ -52,22 +50,36 @@ fn right_hand_pages(count: Int) -> List<Int> {
   pages
 }
 
+fn Origin.was_right(self) -> Bool { right_hand_pages(@number).has(@number) }
+
+fn Sheet.origin(self) -> Origin? {
+  if @kind is :magazine(origin) { origin } else { none }
+}
+
+fn Sheet.title(self) -> Text {
+  match @kind {
+    :magazine(origin) => "Part {origin.chapter}, magazine page {origin.number}"
+    :insert => "Extra"
+    :blank | :kept_blank => "blank"
+  }
+}
+
 fn Book.page_of(self, half: (Name, Bool)) -> Int? {
   @sheets.find_where(sheet => sheet.half == half).map(index => index + 1)
 }
 
-fn Book.add(edit self, line: Str, was_right: Bool?, half: (Name, Bool)?, marks: Marks) {
+fn Book.add(edit self, kind: Kind, half: (Name, Bool)? = none, marks: Marks = Marks {}) {
   // A plan that gives a half twice is refused, so a repeat becomes an ordinary page.
   is_new = half is some(given) and @page_of(given) is none and not @unmarked.has(given.0)
   new_half = if is_new { half } else { none }
-  @lines.push(line)
-  title: Text = if was_right is none {
-    line.trim_prefix("insert ").trim_suffix(" keep")
-  } else {
-    "Part {@chapter}, magazine {line}"
-  }
+  @lines.push(match kind {
+    :magazine(origin) => "page {origin.number}"
+    :insert => "insert Extra"
+    :blank => "blank"
+    :kept_blank => "blank keep"
+  })
 
-  @sheets.push(Sheet { line: @lines.size, title, was_right, half: new_half, marks })
+  @sheets.push(Sheet { line: @lines.size, kind, half: new_half, marks })
   for (x, y) in marks.boxes { @lines.push("box {x} {y} 2 3 Hey") }
   if marks.is_surprise { @lines.push("surprise Boo") }
   if new_half is some((name, is_right)) { @lines.push("spread {hand(is_right)} {name.name}") }
@@ -75,8 +87,7 @@ fn Book.add(edit self, line: Str, was_right: Bool?, half: (Name, Bool)?, marks: 
 
 fn Book.take_page(edit self, edit number: Int, half: (Name, Bool)?, marks: Marks = Marks {}) {
   number += 1
-  @add("page {number}", right_hand_pages(number).has(number), half, marks)
-  @sheets[@sheets.size - 1].origin = (@chapter, number)
+  @add(:magazine(Origin { chapter: @chapter, number }), half, marks)
 }
 
 pub fn gather(steps: [Step], multiple: Multiple, unmarked: [Name] = []) -> Book {
@@ -96,10 +107,10 @@ pub fn gather(steps: [Step], multiple: Multiple, unmarked: [Name] = []) -> Book 
       :take_spread(name) => for is_right in [true, false] {
         book.take_page(edit magazine_page, (name, is_right))
       }
-      :insert(marks) => book.add("insert Extra", none, none, marks)
-      :insert_half(name, is_right) => book.add("insert Extra", none, (name, is_right), Marks {})
-      :insert_blank => book.add("blank", none, none, Marks {})
-      :keep_blank => book.add("blank keep", none, none, Marks {})
+      :insert(marks) => book.add(:insert, none, marks)
+      :insert_half(name, is_right) => book.add(:insert, (name, is_right))
+      :insert_blank => book.add(:blank)
+      :keep_blank => book.add(:kept_blank)
     }
   }
 
@@ -178,12 +189,12 @@ fn Book.page_count(self) -> List<Text> {
 
 fn Book.cause(self, first: Int) -> Text {
   var earliest = first
-  while earliest > 1 and @sheets[earliest - 2].was_right is none { earliest -= 1 }
+  while earliest > 1 and @sheets[earliest - 2].origin() is none { earliest -= 1 }
   if earliest < first {
-    return "The earliest insertion behind this is {@at(earliest)}: {@sheets[earliest - 1].title}"
+    return "The earliest insertion behind this is {@at(earliest)}: {@sheets[earliest - 1].title()}"
   }
 
-  side = hand(@sheets[first - 1].was_right == true)
+  side = hand(not @is_right(first))  // The page is displaced, so it was on the other side.
   why = if first == 1 {
     "opens the book, but was a {side}-hand page"
   } else {
@@ -196,8 +207,8 @@ fn Book.cause(self, first: Int) -> Text {
 fn Book.runs(self) -> List<Text> {
   var magazine_pages = List<(Int, Bool)>()
   for index, sheet in @sheets {
-    was_right = sheet.was_right else continue
-    magazine_pages.push((index + 1, was_right != @is_right(index + 1)))
+    origin = sheet.origin() else continue
+    magazine_pages.push((index + 1, origin.was_right() != @is_right(index + 1)))
   }
 
   var entries = List<Text>()
@@ -219,10 +230,10 @@ pub fn Book.layout(self) -> Text {
   ]
   for index, sheet in @sheets {
     if @is_right(index + 1) {
-      openings.push(["(back cover)", "", "{index + 1}", sheet.title])
+      openings.push(["(back cover)", "", "{index + 1}", sheet.title()])
     } else {
       edit opening = openings[openings.size - 1]
-      opening[0] = sheet.title
+      opening[0] = sheet.title()
       opening[1] = "{index + 1}"
     }
   }
@@ -262,7 +273,7 @@ pub fn Book.outcome(self) -> (Int, Text) {
 // The lines of a gap's plain blanks, and the fixed pages that come before and after it.
 data Gap { blanks: List<Int> = [], earlier: List<Sheet> = [], later: List<Sheet> }
 
-fn Book.fixed(self) -> List<Sheet> { @sheets.filter(sheet => @lines[sheet.line - 1] != "blank") }
+fn Book.fixed(self) -> List<Sheet> { @sheets.filter(sheet => sheet.kind != :blank) }
 
 // Returns each half of a spread that --repair refuses, as its name and its page's line.
 fn Book.unmendable_halves(self) -> List<(Name, Int)> {
@@ -286,7 +297,7 @@ fn Book.gaps(self) -> List<Gap> {
   fixed = @fixed()
   var gaps = List.filled_by(fixed.size + 1, at => Gap { earlier: fixed[..at], later: fixed[at..] })
   for sheet in @sheets {
-    if not fixed.has(sheet) {
+    if sheet.kind == :blank {
       gaps[fixed.count(other => other.line < sheet.line)].blanks.push(sheet.line)
     }
   }
@@ -295,13 +306,13 @@ fn Book.gaps(self) -> List<Gap> {
 }
 
 fn Gap.is_closed(self) -> Bool {
-  @earlier.last()?.origin is some((chapter, number))
-    and @later.first()?.origin == (chapter, number + 1)
+  @earlier.last()?.kind is some(:magazine(origin))
+    and @later.first()?.kind == Kind.magazine(Origin { ..origin, number: origin.number + 1 })
 }
 
 fn Gap.is_inside_chapter(self) -> Bool {
-  chapters = @earlier.filter_map(sheet => sheet.origin).map(origin => origin.0)
-  @later.any(sheet => sheet.origin is some((chapter, _)) and chapters.has(chapter))
+  chapters = @earlier.filter_map(sheet => sheet.origin()).map(origin => origin.chapter)
+  @later.any(sheet => sheet.kind is :magazine(origin) and chapters.has(origin.chapter))
 }
 
 // Each has a number of blanks for every gap. An open gap may gain one more than the program tries,
@@ -326,7 +337,7 @@ fn Book.allowed_repairs(self, gaps: [Gap]) -> List<List<Int>> {
 fn Book.with_blanks(self, gaps: [Gap], counts: [Int]) -> Book {
   var book = Book { lines: [], multiple: @multiple }
   for at, gap in gaps {
-    book.sheets.grow_by(counts[at], Sheet { line: 0, title: "blank" })
+    book.sheets.grow_by(counts[at], Sheet { line: 0, kind: :blank })
     book.sheets.extend(gap.later.first_items(1))
   }
 
@@ -343,7 +354,9 @@ fn Book.rank(self, gaps: [Gap], counts: [Int]) -> List<Int> {
   }
 
   for index, sheet in book.sheets {
-    if sheet.was_right == (not book.is_right(index + 1)) { displaced += 1 }
+    if sheet.kind is :magazine(origin) and origin.was_right() != book.is_right(index + 1) {
+      displaced += 1
+    }
   }
 
   faults: List<Int> = [book.spreads().size, book.surprises().size, book.lettering().size]
@@ -351,10 +364,7 @@ fn Book.rank(self, gaps: [Gap], counts: [Int]) -> List<Int> {
   faults + [book.sheets.size, trailing, inside, changes, displaced] + counts
 }
 
-fn Book.has_closing_insert(self) -> Bool {
-  written = @sheets.map(sheet => @lines[sheet.line - 1][..])
-  written.last_where(line => line != "blank") is some(line) and line.starts_with("insert")
-}
+fn Book.has_closing_insert(self) -> Bool { @fixed().last()?.kind == Kind.insert }
 
 // The books of this many pages, where any open gap may take any share of the padding from the end.
 fn Book.repairs_of_length(self, gaps: [Gap], pages: Int) -> List<List<Int>> {
@@ -414,7 +424,7 @@ pub fn Book.repair(self) -> (Int, Text, Text) {
   var told = ""
   for at, gap in gaps {
     place =
-      gap.later.first().map(next => "before {next.title} (line {next.line})") else "at the end"
+      gap.later.first().map(next => "before {next.title()} (line {next.line})") else "at the end"
     gained = counts[at] - gap.blanks.size
     if gained > 0 { told.add("Added {gained.with_noun("blank")} {place}.\n") }
     if gained < 0 {
