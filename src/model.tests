@@ -268,7 +268,8 @@ pub fn Book.outcome(self) -> (Int, Text) {
   (min(faults, 1), "{report}{verdict} in {@sheets.size.with_noun("page")}.\n")
 }
 
-// A repair is modeled by making each book that's allowed, and checking it as above.
+// A repair is modeled by making many books, checking each as above, and taking the best. It's given
+// as `counts`, the number of blanks in each gap.
 
 // The lines of a gap's plain blanks, and the fixed pages that come before and after it.
 data Gap { blanks: List<Int> = [], earlier: List<Sheet> = [], later: List<Sheet> }
@@ -305,7 +306,7 @@ fn Book.gaps(self) -> List<Gap> {
   gaps
 }
 
-fn Gap.is_closed(self) -> Bool {
+fn Gap.story_runs_on(self) -> Bool {
   @earlier.last()?.kind is some(:magazine(origin))
     and @later.first()?.kind == Kind.magazine(Origin { ..origin, number: origin.number + 1 })
 }
@@ -315,23 +316,31 @@ fn Gap.is_inside_chapter(self) -> Bool {
   @later.any(sheet => sheet.kind is :magazine(origin) and chapters.has(origin.chapter))
 }
 
-// Each has a number of blanks for every gap. An open gap may gain one more than the program tries,
-// and the last gap has just enough for the printer.
-fn Book.allowed_repairs(self, gaps: [Gap]) -> List<List<Int>> {
-  var repairs: List<List<Int>> = [[]]
-  for gap in gaps[..gaps.size - 1] {
-    most = gap.blanks.size + if gap.is_closed() { 0 } else { 2 }
-    repairs = repairs.flat_map(start => List.filled_by(most + 1, count => start + [count]))
+// There's no end to the allowed repairs, so this returns those that could be the best. In them, one
+// gap gains up to twice the multiple, and no other gains more than one blank. That's enough:
+//
+// - Say that two gaps each gain a pair or more. Moving a pair between them leaves every page on its
+//   side, and splits no spread that was whole. What that does to the rest of the rank is reversed
+//   if the pair goes the other way, so one of the two moves makes a better book.
+// - If a gap gains more than twice the multiple, taking that many out leaves every page on its side
+//   too, and makes a shorter book that the printer still takes.
+fn Book.candidates(self, gaps: [Gap]) -> List<List<Int>> {
+  var candidates = Set<List<Int>>()
+  for padded in 0..gaps.size {
+    var repairs: List<List<Int>> = [[]]
+    for at, gap in gaps {
+      most_gained = if gap.story_runs_on() { 0 } else if at == padded { 2 * @multiple } else { 1 }
+      most = gap.blanks.size + most_gained
+      repairs = repairs.flat_map(start => List.filled_by(most + 1, count => start + [count]))
+    }
+
+    for counts in repairs {
+      pages = gaps.size - 1 + counts.sum()
+      if pages > 0 and pages % @multiple == 0 { candidates.add(counts) }
+    }
   }
 
-  for edit counts in repairs {
-    pages = counts.size + counts.sum()
-    var enough = Int(@multiple)
-    while enough < pages { enough += @multiple }
-    counts.push(enough - pages)
-  }
-
-  repairs
+  candidates.keys()
 }
 
 fn Book.with_blanks(self, gaps: [Gap], counts: [Int]) -> Book {
@@ -344,7 +353,8 @@ fn Book.with_blanks(self, gaps: [Gap], counts: [Int]) -> Book {
   book
 }
 
-// The ticket's order, where the first number that differs decides.
+// The order in README.md. The first number that differs decides, so the counts at the end settle a
+// tie.
 fn Book.rank(self, gaps: [Gap], counts: [Int]) -> List<Int> {
   book = @with_blanks(gaps, counts)
   var changes = 0, inside = 0, displaced = 0
@@ -366,33 +376,8 @@ fn Book.rank(self, gaps: [Gap], counts: [Int]) -> List<Int> {
 
 fn Book.has_closing_insert(self) -> Bool { @fixed().last()?.kind == Kind.insert }
 
-// The books of this many pages, where any open gap may take any share of the padding from the end.
-fn Book.repairs_of_length(self, gaps: [Gap], pages: Int) -> List<List<Int>> {
-  var repairs = Set<List<Int>>()
-  for counts in @allowed_repairs(gaps) {
-    start = counts[..counts.size - 1]
-    padding = pages - start.size - start.sum()
-    for at in 0..start.size {
-      if gaps[at].is_closed() { continue }
-      for share in 0..=padding {
-        padded = List.filled_by(start.size, i => start[i] + if i == at { share } else { 0 })
-        repairs.add(padded + [padding - share])
-      }
-    }
-  }
-
-  repairs.keys()
-}
-
-fn Book.best_of(self, gaps: [Gap], repairs: [List<Int>]) -> List<Int> {
-  repairs.min_by(counts => @rank(gaps, counts)) else panic("there's a repair")
-}
-
-// Only a closing insert makes it worth padding any gap but the last.
 fn Book.best_repair(self, gaps: [Gap]) -> List<Int> {
-  best = @best_of(gaps, @allowed_repairs(gaps))
-  if not @has_closing_insert() { return best }
-  @best_of(gaps, @repairs_of_length(gaps, @with_blanks(gaps, best).sheets.size))
+  @candidates(gaps).min_by(counts => @rank(gaps, counts)) else panic("there's a repair")
 }
 
 fn Book.plan_with_blanks(self, gaps: [Gap], counts: [Int]) -> Text {

@@ -29,7 +29,7 @@ test "--repair refuses just the books with a spread that blanks can't mend, and 
   })
 }
 
-// The model tries every repair, so its books have to be short.
+// The model ranks repairs one by one, so its books have to be short.
 type FewSteps = List<model.Step> where it.size <= 6
 
 test "a repair matches the best that a simple model finds" (
