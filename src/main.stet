@@ -18,7 +18,7 @@ import ./rewrite { rewrite }
 
 const exit_passed: u8 = 0
 const exit_faults: u8 = 1
-const exit_unreadable: u8 = 2
+const exit_refused: u8 = 2  // The plan can't be read, or can't be repaired.
 const exit_output_lost: u8 = 3
 
 // Checks the page plan of a comic that's bound on the right. With no PLAN, reads standard input.
@@ -90,7 +90,7 @@ fn print_repair(text: Str, plan: Plan) -> u8 {
     last read_plan returned given and given == checked and last examine(checked) returned found
   }
 
-  changes = best_changes(plan) catch e { return stop(exit_unreadable, e.describe()) }
+  changes = best_changes(plan) catch refusal { return stop(exit_refused, refusal.describe()) }
   output = rewrite(text, plan.pages, changes)
 
   // The verdict comes from the printed text, so it's the one that checking that text will give.
@@ -153,12 +153,12 @@ fn main() -> u8 {
 
   text = read_text(options) catch e {
     return match e {
-      Mistake(mistake) => stop(exit_unreadable, mistake.describe())
-      io.Error(cause) => stop(exit_unreadable, "{cause}")
+      Mistake(mistake) => stop(exit_refused, mistake.describe())
+      io.Error(cause) => stop(exit_refused, "{cause}")
     }
   }
 
-  plan = read_plan(text) catch mistake { return stop(exit_unreadable, mistake.describe()) }
+  plan = read_plan(text) catch mistake { return stop(exit_refused, mistake.describe()) }
   if options.repair { return print_repair(text, plan) }
 
   findings = examine(plan)

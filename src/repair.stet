@@ -1,10 +1,23 @@
 // Decides what `--repair` changes.
 import ./findings { examine }
 import ./gaps { Change, Gap, find_gaps, first_unmendable_half, has_unmendable_spread, lists_gaps }
-import ./plan { Page, Plan, has_each_half_once }
+import ./invisible
+import ./plan { Plan, has_each_half_once }
 import ./ranking { is_best }
-import ./reader { Mistake }
 import ./search { best_blanks, max_multiple }
+
+// Why a plan that reads well can't be repaired. `line` is that of the page with the spread's half.
+pub type Refusal = large_multiple(Int) | unmendable_spread(name: Text, line: Int)
+
+pub fn Refusal.describe(self) -> Text {
+  match self {
+    :large_multiple(multiple) =>
+      "--repair takes a `multiple` of at most {max_multiple}, not {multiple}"
+    :unmendable_spread(name, line) =>
+      "line {line}: blanks can't mend the spread `{invisible.spell_out(name)}`. "
+        + "--repair needs its right half and then its left, with only plain blanks between them"
+  }
+}
 
 // `changes` has each gap where `repair` differs from the given plan, in book order.
 spec fn lists_changes(changes: [Change], gaps: [Gap], repair: [Size]) -> Bool {
@@ -13,15 +26,6 @@ spec fn lists_changes(changes: [Change], gaps: [Gap], repair: [Size]) -> Bool {
       == range_list(0, gaps.size)
         .filter(at => repair[at] != gaps[at].end - gaps[at].start)
         .map(at => Change { gap: gaps[at], blanks: repair[at] })
-}
-
-fn unmendable_spread(page: Page) -> Mistake {
-  half = page.half else panic("an unmendable page has half of a spread")
-  Mistake {
-    line: page.line,
-    message: "blanks can't mend the spread `{half.spread}`. "
-      + "--repair needs its right half and then its left, with only plain blanks between them",
-  }
 }
 
 // Returns the changes of the best repair, in book order.
@@ -37,17 +41,15 @@ pub fn best_changes(plan: Plan) -> List<Change> {
       and lists_changes(result, found, best)
   }
 
-  if plan.multiple > max_multiple {
-    message = "--repair takes a `multiple` of at most {max_multiple}, not {plan.multiple}"
-    fail Mistake { line: none, message }
-  }
-
+  if plan.multiple > max_multiple { fail Refusal.large_multiple(plan.multiple) }
   if examine(plan).fault_count() == 0 { return [] }
   gaps = find_gaps(plan.pages)
 
   // Such a half may belong to a picture that's whole, which the search wouldn't know to keep so.
   if first_unmendable_half(plan.pages, gaps) is some(index) {
-    fail unmendable_spread(plan.pages[index])
+    page = plan.pages[index]
+    half = page.half else panic("an unmendable page has half of a spread")
+    fail Refusal.unmendable_spread(half.spread, page.line)
   }
 
   blanks = best_blanks(plan, gaps)
