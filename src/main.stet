@@ -16,6 +16,7 @@ import ./repair { best_changes }
 import ./report
 import ./rewrite { rewrite }
 
+// The claims write these codes out, so that a slip in a constant can't change a claim as well.
 const exit_passed: u8 = 0
 const exit_faults: u8 = 1
 const exit_refused: u8 = 2  // The plan can't be read, or can't be repaired.
@@ -56,38 +57,62 @@ fn print_help(lines: [LogLine]) -> u8 {
   exit_passed
 }
 
+fn print_check(plan: Plan, shows_layout: Bool) -> u8 {
+  proved require has_each_half_once(plan.pages)
+
+  // The plan is checked and drawn as it stands, and what's reported is what the check found.
+  claim examine called and report.describe called and io.with_stdout called
+  claim before examine(checked) { checked == plan }
+  claim before layout.draw(pages) { pages == plan.pages }
+  claim before report.describe(checked, found) { last examine(checked) returned found }
+
+  claim if io.with_stdout returned _ {
+    every examine(_) returned found {
+      result == if found.fault_count() == 0 { 0 } else { 1 }
+    }
+  }
+
+  findings = examine(plan)
+  var output = if shows_layout { layout.draw(plan.pages) + "\n" } else { "" }
+  output.add(report.describe(plan, findings))
+  io.with_stdout(add => add(output)) catch e { return output_lost("the report", e) }
+
+  exit_code_for(findings)
+}
+
 // `plan` is what was read from `text`.
 fn print_repair(text: Str, plan: Plan) -> u8 {
   proved require has_each_half_once(plan.pages)
 
-  // The exit code is that of checking what was printed.
+  // Just these plans are refused, and nothing is printed for them.
   spec is_refused = plan.multiple > 128 or has_unmendable_spread(plan.pages)
   claim (io.with_stdout never called) == is_refused
   claim if is_refused { result == 2 }
-  claim if io.with_stdout failed _ { result == 3 }
-  claim if io.with_stdout returned _ { result <= 1 }
 
-  claim if result <= 1 {
-    last read_plan(checked) returned _ and io.printed() == checked
-  }
-
-  claim if result <= 1 {
-    last examine returned found and (result == 0) == (found.fault_count() == 0)
-  }
-
-  claim after read_plan(_) returned repaired { examine(repaired) called }
-  claim before examine(checked) {
-    read_plan never called or (last read_plan returned given and given == checked)
-  }
-
-  // What's printed is the given text with the best changes, and the verdict is about that.
+  // What's printed is the given text with the best changes.
   claim before rewrite(given, pages, made) {
     given == text and pages == plan.pages and last best_changes(plan) returned made
   }
 
   claim before read_plan(printed) { last rewrite returned rewritten and rewritten == printed }
+  claim if result <= 1 {
+    last read_plan(checked) returned _ and io.printed() == checked
+  }
+
+  // The closing line and the exit code are those of checking what was printed. Until then, only the
+  // given plan is checked.
+  claim after read_plan(_) returned repaired { examine(repaired) called }
+  claim before examine(checked) {
+    if read_plan never called { checked == plan } else { last read_plan returned checked }
+  }
+
   claim before report.verdict(checked, found) {
     last read_plan returned given and given == checked and last examine(checked) returned found
+  }
+
+  claim if io.with_stdout returned _ { result <= 1 }
+  claim if result <= 1 {
+    last examine returned found and (result == 0) == (found.fault_count() == 0)
   }
 
   changes = best_changes(plan) catch refusal { return stop(exit_refused, refusal.describe()) }
@@ -104,19 +129,6 @@ fn print_repair(text: Str, plan: Plan) -> u8 {
 }
 
 fn main() -> u8 {
-  // The codes are written out, so that a slip in a constant can't change a claim as well.
-  claim if not cli.read failed _ and print_repair never called {
-    if examine never called {
-      result == 2
-    } else if io.with_stdout returned _ {
-      every examine(_) returned found {
-        result == if found.fault_count() == 0 { 0 } else { 1 }
-      }
-    } else {
-      result == 3
-    }
-  }
-
   // Whatever is printed goes through `io.with_stdout`. `cli` can't tell of a failed write, so it
   // never prints the help.
   claim if io.with_stdout failed _ { result == 3 }
@@ -128,24 +140,28 @@ fn main() -> u8 {
   // Only a failed read or the reader turns a plan away, and the reader gets all of its text.
   claim (cli.read returned _) == (read_text called)
   claim (read_text returned _) == (read_plan called)
-  claim before read_plan(text) {
-    (last read_text returned given and given == text)
-      or (last rewrite returned rewritten and rewritten == text)
-  }
+  claim after read_text(_) returned text { read_plan(text) called }
+  claim if read_text called and read_plan never returned _ { result == 2 }
 
-  // With --repair, and only then, a plan that's read goes to the repair, which has the last word.
+  // A plan that's read is repaired with --repair, and checked without it.
   claim (print_repair called)
     == (read_plan returned _ and last cli.read<Options> returned asked and asked.repair)
-  claim before print_repair(text, plan) { last read_plan(text) returned given and given == plan }
-  claim before print_repair(text, _) { last read_text returned given and given == text }
-  claim print_repair called or rewrite never called
-  claim every print_repair(_, _) returned code { result == code }
+  claim (print_check called) == (read_plan returned _ and print_repair never called)
+  claim never uses rewrite except [print_repair]
+  claim never uses report.describe except [print_check]
+  claim never uses layout.draw except [print_check]
 
-  // A plan that's read is checked as it stands, and what's reported is what the check found.
-  claim (read_plan returned _ and print_repair never called) == (report.describe called)
-  claim before examine(checked) { last read_plan returned given and given == checked }
-  claim before layout.draw(pages) { last read_plan returned given and given.pages == pages }
-  claim before report.describe(checked, found) { last examine(checked) returned found }
+  // Each gets the plan that all of the text makes, and has the last word.
+  claim before print_check(plan, _) {
+    last read_text returned text and last read_plan(text) returned plan
+  }
+
+  claim before print_repair(text, plan) {
+    last read_text returned text and last read_plan(text) returned plan
+  }
+
+  claim every print_check(_, _) returned code { result == code }
+  claim every print_repair(_, _) returned code { result == code }
 
   options = cli.read<Options>("pageturn", prints_help: false) catch e {
     return if e.reason == :help { print_help(e.help) } else { cli.report(e) }
@@ -159,12 +175,5 @@ fn main() -> u8 {
   }
 
   plan = read_plan(text) catch mistake { return stop(exit_refused, mistake.describe()) }
-  if options.repair { return print_repair(text, plan) }
-
-  findings = examine(plan)
-  var output = if options.layout { layout.draw(plan.pages) + "\n" } else { "" }
-  output.add(report.describe(plan, findings))
-  io.with_stdout(add => add(output)) catch e { return output_lost("the report", e) }
-
-  exit_code_for(findings)
+  if options.repair { print_repair(text, plan) } else { print_check(plan, options.layout) }
 }
