@@ -357,21 +357,24 @@ fn Book.with_blanks(self, gaps: [Gap], counts: [Int]) -> Book {
 // tie.
 fn Book.rank(self, gaps: [Gap], counts: [Int]) -> List<Int> {
   book = @with_blanks(gaps, counts)
-  var changes = 0, inside = 0, displaced = 0
+  var blanks_inside_chapters = 0, changes = 0, displaced_pages = 0
   for at, gap in gaps {
     changes += (counts[at] - gap.blanks.size).abs()
-    if gap.is_inside_chapter() { inside += counts[at] }
+    if gap.is_inside_chapter() { blanks_inside_chapters += counts[at] }
   }
 
   for index, sheet in book.sheets {
     if sheet.kind is :magazine(origin) and origin.was_right() != book.is_right(index + 1) {
-      displaced += 1
+      displaced_pages += 1
     }
   }
 
   faults: List<Int> = [book.spreads().size, book.surprises().size, book.lettering().size]
-  trailing = if @has_closing_insert() { counts[counts.size - 1] } else { 0 }
-  faults + [book.sheets.size, trailing, inside, changes, displaced] + counts
+  blanks_after_closing_insert = if @has_closing_insert() { counts[counts.size - 1] } else { 0 }
+  faults
+    + [book.sheets.size, blanks_after_closing_insert, blanks_inside_chapters]
+    + [changes, displaced_pages]
+    + counts
 }
 
 fn Book.has_closing_insert(self) -> Bool { @fixed().last()?.kind == Kind.insert }

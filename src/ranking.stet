@@ -8,39 +8,46 @@ import ./paper { is_wholly_readable }
 import ./plan { Plan }
 
 // What counts against a repair, most serious first. The fixed pages are left out, since every
-// repair has as many.
+// repair has as many. The search's `Score` has the same counts, but the two share no code, so that
+// a slip in one can't change the other.
 pub spec data Tally {
-  split: Int,
-  spoiled: Int,
-  lost: Int,
+  split_spreads: Int,
+  spoiled_surprises: Int,
+  lost_boxes: Int,
   blanks: Int,
-  trailing: Int,  // the blanks after a closing insert
-  inside: Int,
+  blanks_after_closing_insert: Int,
+  blanks_inside_chapters: Int,
   changes: Int,
-  displaced: Int,
+  displaced_pages: Int,
 }
 
 pub spec fn is_better(a: Tally, b: Tally) -> Bool {
-  if a.split != b.split { return a.split < b.split }
-  if a.spoiled != b.spoiled { return a.spoiled < b.spoiled }
-  if a.lost != b.lost { return a.lost < b.lost }
+  if a.split_spreads != b.split_spreads { return a.split_spreads < b.split_spreads }
+  if a.spoiled_surprises != b.spoiled_surprises { return a.spoiled_surprises < b.spoiled_surprises }
+  if a.lost_boxes != b.lost_boxes { return a.lost_boxes < b.lost_boxes }
   if a.blanks != b.blanks { return a.blanks < b.blanks }
-  if a.trailing != b.trailing { return a.trailing < b.trailing }
-  if a.inside != b.inside { return a.inside < b.inside }
+  if a.blanks_after_closing_insert != b.blanks_after_closing_insert {
+    return a.blanks_after_closing_insert < b.blanks_after_closing_insert
+  }
+
+  if a.blanks_inside_chapters != b.blanks_inside_chapters {
+    return a.blanks_inside_chapters < b.blanks_inside_chapters
+  }
+
   if a.changes != b.changes { return a.changes < b.changes }
-  a.displaced < b.displaced
+  a.displaced_pages < b.displaced_pages
 }
 
 pub spec fn sum_of(a: Tally, b: Tally) -> Tally {
   Tally {
-    split: a.split + b.split,
-    spoiled: a.spoiled + b.spoiled,
-    lost: a.lost + b.lost,
+    split_spreads: a.split_spreads + b.split_spreads,
+    spoiled_surprises: a.spoiled_surprises + b.spoiled_surprises,
+    lost_boxes: a.lost_boxes + b.lost_boxes,
     blanks: a.blanks + b.blanks,
-    trailing: a.trailing + b.trailing,
-    inside: a.inside + b.inside,
+    blanks_after_closing_insert: a.blanks_after_closing_insert + b.blanks_after_closing_insert,
+    blanks_inside_chapters: a.blanks_inside_chapters + b.blanks_inside_chapters,
     changes: a.changes + b.changes,
-    displaced: a.displaced + b.displaced,
+    displaced_pages: a.displaced_pages + b.displaced_pages,
   }
 }
 
@@ -51,18 +58,26 @@ pub spec fn tally_at(plan: Plan, gap: Gap, before: Int, blanks: Int) -> Tally {
   side: Side = if is_first_after_turn(number) { :right } else { :left }
   given = gap.end - gap.start
   Tally {
-    split: if gap.is_inside_spread and (blanks > 0 or is_first_after_turn(number)) { 1 } else { 0 },
-    spoiled: if next?.surprise is not none and not is_first_after_turn(number) { 1 } else { 0 },
-    lost: if next is some(page) {
+    split_spreads: if gap.is_inside_spread and (blanks > 0 or is_first_after_turn(number)) {
+      1
+    } else {
+      0
+    },
+    spoiled_surprises: if next?.surprise is not none and not is_first_after_turn(number) {
+      1
+    } else {
+      0
+    },
+    lost_boxes: if next is some(page) {
       page.boxes.count(box => not is_wholly_readable(plan.paper, side, box.area))
     } else {
       0
     },
     blanks,
-    trailing: if gap.follows_closing_insert { blanks } else { 0 },
-    inside: if gap.is_inside_chapter { blanks } else { 0 },
+    blanks_after_closing_insert: if gap.follows_closing_insert { blanks } else { 0 },
+    blanks_inside_chapters: if gap.is_inside_chapter { blanks } else { 0 },
     changes: max(blanks - given, given - blanks),
-    displaced: if next?.source is some(:magazine(original))
+    displaced_pages: if next?.source is some(:magazine(original))
         and (number - original.number) % 2 != 0 {
       1
     } else {
@@ -77,14 +92,14 @@ pub spec fn tally_from(plan: Plan, gaps: [Gap], repair: [Size], at: Int, before:
 
   if not (0 <= at < gaps.size == repair.size) {
     return Tally {
-      split: 0,
-      spoiled: 0,
-      lost: 0,
+      split_spreads: 0,
+      spoiled_surprises: 0,
+      lost_boxes: 0,
       blanks: 0,
-      trailing: 0,
-      inside: 0,
+      blanks_after_closing_insert: 0,
+      blanks_inside_chapters: 0,
       changes: 0,
-      displaced: 0,
+      displaced_pages: 0,
     }
   }
 

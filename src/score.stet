@@ -5,7 +5,7 @@ import ./paper { Paper }
 import ./plan { Page }
 
 // Lower is better, and the first field that differs decides. Every repair has the same fixed pages,
-// so those aren't counted.
+// so those aren't counted. The claims have their own version of this, `ranking.Tally`.
 pub data Score {
   split_spreads: Int = 0,
   spoiled_surprises: Int = 0,

@@ -2,15 +2,15 @@
 part of ranking
 
 // The tally as it would be if blanks after a closing insert didn't count.
-spec fn without_ending(plan: Plan, gaps: [Gap], repair: [Size]) -> Tally {
-  Tally { ..tally_from(plan, gaps, repair, 0, 0), trailing: 0 }
+spec fn tally_ignoring_closing_insert(plan: Plan, gaps: [Gap], repair: [Size]) -> Tally {
+  Tally { ..tally_from(plan, gaps, repair, 0, 0), blanks_after_closing_insert: 0 }
 }
 
-spec fn is_best_without_ending(plan: Plan, gaps: [Gap], repair: [Size]) -> Bool {
+spec fn is_best_ignoring_closing_insert(plan: Plan, gaps: [Gap], repair: [Size]) -> Bool {
   is_allowed(plan, gaps, repair) and every other: List<Size> {
     if is_allowed(plan, gaps, other) {
-      ours = without_ending(plan, gaps, repair)
-      theirs = without_ending(plan, gaps, other)
+      ours = tally_ignoring_closing_insert(plan, gaps, repair)
+      theirs = tally_ignoring_closing_insert(plan, gaps, other)
       is_better(ours, theirs) or (ours == theirs and wins_a_tie(repair, other, 0))
     }
   }
@@ -26,24 +26,26 @@ spec fn has_closing_insert(plan: Plan) -> Bool {
 spec fn has_same_faults_and_length(plan: Plan, gaps: [Gap], one: [Size], other: [Size]) -> Bool {
   a = tally_from(plan, gaps, one, 0, 0)
   b = tally_from(plan, gaps, other, 0, 0)
-  (a.split == b.split and a.spoiled == b.spoiled and a.lost == b.lost)
+  a.split_spreads == b.split_spreads
+    and a.spoiled_surprises == b.spoiled_surprises
+    and a.lost_boxes == b.lost_boxes
     and pages_from(one, 0) == pages_from(other, 0)
 }
 
-// `plain` is the repair that would be chosen if the ending didn't count.
-pub proof fn the_ending_costs_nothing(
+// `plain` is the repair that would be chosen if blanks after a closing insert didn't count.
+pub proof fn the_closing_insert_costs_nothing(
   plan: Plan,
   gaps: [Gap],
   best: List<Size>,
   plain: List<Size>,
 ) {
   require lists_gaps(gaps, plan.pages)
-  require is_best(plan, gaps, best), is_best_without_ending(plan, gaps, plain)
+  require is_best(plan, gaps, best), is_best_ignoring_closing_insert(plan, gaps, plain)
   claim has_same_faults_and_length(plan, gaps, best, plain)
   claim if not has_closing_insert(plan) or best.last() == plain.last() { best == plain }
 
-  tally_tells_length_and_ending(plan, gaps, best, 0, 0)
-  tally_tells_length_and_ending(plan, gaps, plain, 0, 0)
+  tally_tells_length_and_last_gap(plan, gaps, best, 0, 0)
+  tally_tells_length_and_last_gap(plan, gaps, plain, 0, 0)
   ties_have_one_winner(best, plain, 0)
 }
 
@@ -58,11 +60,11 @@ pub proof fn the_closing_insert_goes_latest(
   require is_allowed(plan, gaps, other), has_same_faults_and_length(plan, gaps, best, other)
   claim best[best.size - 1] <= other[other.size - 1]
 
-  tally_tells_length_and_ending(plan, gaps, best, 0, 0)
-  tally_tells_length_and_ending(plan, gaps, other, 0, 0)
+  tally_tells_length_and_last_gap(plan, gaps, best, 0, 0)
+  tally_tells_length_and_last_gap(plan, gaps, other, 0, 0)
 }
 
-proof fn tally_tells_length_and_ending(
+proof fn tally_tells_length_and_last_gap(
   plan: Plan,
   gaps: [Gap],
   repair: [Size],
@@ -75,10 +77,11 @@ proof fn tally_tells_length_and_ending(
   spec last = gaps.size - 1
   spec tally = tally_from(plan, gaps, repair, at, before)
   claim pages_from(repair, at) == tally.blanks + last - at
-  claim tally.trailing == if gaps[last].follows_closing_insert { repair[last] } else { 0 }
+  claim tally.blanks_after_closing_insert
+    == if gaps[last].follows_closing_insert { repair[last] } else { 0 }
 
   if at < last {
-    tally_tells_length_and_ending(plan, gaps, repair, at + 1, before + repair[at] + 1)
+    tally_tells_length_and_last_gap(plan, gaps, repair, at + 1, before + repair[at] + 1)
   }
 }
 

@@ -3,14 +3,14 @@ part of search
 
 spec fn tally_of(score: Score) -> Tally {
   Tally {
-    split: score.split_spreads,
-    spoiled: score.spoiled_surprises,
-    lost: score.lost_boxes,
+    split_spreads: score.split_spreads,
+    spoiled_surprises: score.spoiled_surprises,
+    lost_boxes: score.lost_boxes,
     blanks: score.blanks,
-    trailing: score.blanks_after_closing_insert,
-    inside: score.blanks_inside_chapters,
+    blanks_after_closing_insert: score.blanks_after_closing_insert,
+    blanks_inside_chapters: score.blanks_inside_chapters,
     changes: score.changes,
-    displaced: score.displaced_pages,
+    displaced_pages: score.displaced_pages,
   }
 }
 
@@ -101,7 +101,9 @@ proof fn same_side(plan: Plan, gap: Gap, before: Int, blanks: Int, column: Int, 
 
   spec a = tally_at(plan, gap, before, blanks)
   spec b = tally_at(plan, gap, column, tried)
-  claim a.lost == b.lost and a.spoiled == b.spoiled and a.displaced == b.displaced
+  claim a.lost_boxes == b.lost_boxes
+    and a.spoiled_surprises == b.spoiled_surprises
+    and a.displaced_pages == b.displaced_pages
 }
 
 // Following the solution gives the score that it promises, and meets the multiple.
@@ -204,8 +206,10 @@ spec fn with_pairs(tally: Tally, gap: Gap, fewer: Int, more: Int) -> Tally {
   Tally {
     ..tally,
     blanks: tally.blanks + more - fewer,
-    trailing: tally.trailing + if gap.follows_closing_insert { more - fewer } else { 0 },
-    inside: tally.inside + if gap.is_inside_chapter { more - fewer } else { 0 },
+    blanks_after_closing_insert: tally.blanks_after_closing_insert
+      + if gap.follows_closing_insert { more - fewer } else { 0 },
+    blanks_inside_chapters: tally.blanks_inside_chapters
+      + if gap.is_inside_chapter { more - fewer } else { 0 },
     changes: tally.changes + max(more - given, given - more) - max(fewer - given, given - fewer),
   }
 }
@@ -227,8 +231,9 @@ proof fn pairs_keep_the_sides(
 
   spec was = tally_from(plan, gaps, fewer, at, before)
   spec now = tally_from(plan, gaps, more, at, before + shift)
-  claim now.split == was.split or (now.split > was.split and gaps[changed].is_inside_spread)
-  claim Tally { ..now, split: was.split }
+  claim now.split_spreads == was.split_spreads
+    or (now.split_spreads > was.split_spreads and gaps[changed].is_inside_spread)
+  claim Tally { ..now, split_spreads: was.split_spreads }
     == if at > changed {
       was
     } else {
