@@ -14,9 +14,6 @@ pub data Gap {
 
 pub fn Gap.given_blanks(self) -> Size { @end - @start }
 
-// A repair leaves this many blanks in the gap, which isn't the number that it was given.
-pub data Change { gap: Gap, blanks: Size }
-
 fn story_runs_on(page: Page, next: Page) -> Bool {
   page.source is :magazine(first)
     and next.source is :magazine(second)
@@ -86,28 +83,6 @@ pub spec fn lists_gaps(gaps: [Gap], pages: [Page]) -> Bool {
     and every gap in gaps { is_gap(pages, gap) }
 }
 
-// These are the right and left halves of one spread, with only plain blanks between them.
-spec fn are_neighboring_halves(pages: [Page], right: Int, left: Int) -> Bool {
-  0 <= right < left < pages.size
-    and (every between in right + 1..left { pages[between].source is :blank })
-    and pages[right].half is some(first)
-    and pages[left].half is some(second)
-    and (first.side, second.side) == (:right, :left)
-    and first.spread == second.spread
-}
-
-// This page has half of a spread, and no choice of blanks brings it to face the other half.
-spec fn is_unmendable(pages: [Page], index: Int) -> Bool {
-  0 <= index < pages.size and pages[index].half is not none and every other in 0..pages.size {
-    not are_neighboring_halves(pages, index, other)
-      and not are_neighboring_halves(pages, other, index)
-  }
-}
-
-pub spec fn has_unmendable_spread(pages: [Page]) -> Bool {
-  any index in 0..pages.size { is_unmendable(pages, index) }
-}
-
 // Returns the index of the last magazine page under each `chapter` line.
 fn chapter_ends(pages: [Page]) -> Map<Int, Size> {
   claim every line, end in result { chapter_at(pages, end) == line }
@@ -171,23 +146,4 @@ pub fn find_gaps(pages: [Page]) -> List<Gap> {
   follows_closing_insert = start > 0 and pages[start - 1].source is :insert(_)
   gaps.push(Gap { start, end: pages.size, follows_closing_insert })
   gaps
-}
-
-// Returns the index of the first page whose half of a spread can't be made to face the other half.
-pub fn first_unmendable_half(pages: [Page], gaps: [Gap]) -> Size? {
-  proved require lists_gaps(gaps, pages)
-  claim (result is not none) == has_unmendable_spread(pages)
-  claim if result is some(index) {
-    is_unmendable(pages, index) and every earlier in 0..index { not is_unmendable(pages, earlier) }
-  }
-
-  for at in 0..gaps.size - 1 {
-    invariant every earlier in 0..gaps[at].start { not is_unmendable(pages, earlier) }
-
-    index = gaps[at].end
-    is_paired = gaps[at].is_inside_spread or gaps[at + 1].is_inside_spread
-    if pages[index].half is not none and not is_paired { return index }
-  }
-
-  none
 }

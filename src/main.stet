@@ -8,13 +8,13 @@ import cli
 import io
 import system
 import ./findings { Findings, examine }
-import ./gaps { has_unmendable_spread }
 import ./layout
 import ./plan { Plan, has_each_half_once }
 import ./reader { Mistake, read_plan }
 import ./repair { best_changes }
 import ./report
 import ./rewrite { rewrite }
+import ./unmendable { has_unmendable_spread }
 
 // The claims write these codes out, so that a slip in a constant can't change a claim as well.
 const exit_passed: u8 = 0

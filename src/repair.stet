@@ -1,10 +1,14 @@
 // Decides what `--repair` changes.
 import ./findings { examine }
-import ./gaps { Change, Gap, find_gaps, first_unmendable_half, has_unmendable_spread, lists_gaps }
+import ./gaps { Gap, find_gaps, lists_gaps }
 import ./invisible
 import ./plan { Plan, has_each_half_once }
 import ./ranking { is_best }
 import ./search { best_blanks, max_multiple }
+import ./unmendable { first_unmendable_half, has_unmendable_spread }
+
+// A repair leaves this many blanks in the gap, which isn't the number that it was given.
+pub data Change { gap: Gap, blanks: Size }
 
 // Why a plan that reads well can't be repaired. `line` is that of the page with the spread's half.
 pub type Refusal = large_multiple(Int) | unmendable_spread(name: Text, line: Int)

@@ -3,12 +3,12 @@ import printf
 import ./binding { PageNumber, side_of }
 import ./displacement { Run }
 import ./findings { Findings }
-import ./gaps { Change }
 import ./invisible
 import ./layout
 import ./lettering { LostBox }
 import ./paper { Edge, Overrun }
 import ./plan { Page, Plan }
+import ./repair { Change }
 import ./spreads { SplitSpread }
 
 // Returns nothing for a section without entries. Entries quote the plan, which may hold control

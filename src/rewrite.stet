@@ -1,7 +1,8 @@
 // Makes a repair's changes in the text of a plan, and leaves every other byte as it is.
-import ./gaps { Change, Gap }
+import ./gaps { Gap }
 import ./plan { Page }
 import ./reader { is_page_or_mark }
+import ./repair { Change }
 
 const byte_order_mark = "\u{feff}"
 
