@@ -14,6 +14,7 @@ pub data Gap {
 
 pub fn Gap.given_blanks(self) -> Size { @end - @start }
 
+// These two give the flags of the gap between one fixed page and the next.
 fn story_runs_on(page: Page, next: Page) -> Bool {
   page.source is :magazine(first)
     and next.source is :magazine(second)
@@ -21,7 +22,7 @@ fn story_runs_on(page: Page, next: Page) -> Bool {
     and first.number == second.number - 1
 }
 
-fn are_one_spread(page: Page, next: Page) -> Bool {
+fn is_inside_spread(page: Page, next: Page) -> Bool {
   page.half is some(first)
     and next.half is some(second)
     and first.spread == second.spread
@@ -37,21 +38,23 @@ spec fn number_at(pages: [Page], index: Int) -> Int? {
   if pages.get(index)?.source is some(:magazine(original)) { original.number } else { none }
 }
 
-spec fn is_story_unbroken(pages: [Page], gap: Gap) -> Bool {
+// Each of a Gap's flags is specified by the function with its name and `_spec`. They share no code
+// with the functions above, and `find_gaps` is proved to agree with them.
+spec fn story_runs_on_spec(pages: [Page], gap: Gap) -> Bool {
   chapter_at(pages, gap.start - 1) == chapter_at(pages, gap.end)
     and number_at(pages, gap.start - 1) is some(first)
     and number_at(pages, gap.end) is some(second)
     and second == first + 1
 }
 
-spec fn is_between_halves(pages: [Page], gap: Gap) -> Bool {
+spec fn is_inside_spread_spec(pages: [Page], gap: Gap) -> Bool {
   pages.get(gap.start - 1)?.half is some(first)
     and pages.get(gap.end)?.half is some(second)
     and (first.side, second.side) == (:right, :left)
     and first.spread == second.spread
 }
 
-spec fn is_within_a_chapter(pages: [Page], gap: Gap) -> Bool {
+spec fn is_inside_chapter_spec(pages: [Page], gap: Gap) -> Bool {
   any earlier in 0..gap.start {
     any later in gap.end..pages.size {
       chapter_at(pages, earlier) is not none
@@ -60,7 +63,7 @@ spec fn is_within_a_chapter(pages: [Page], gap: Gap) -> Bool {
   }
 }
 
-spec fn is_after_closing_insert(pages: [Page], gap: Gap) -> Bool {
+spec fn follows_closing_insert_spec(pages: [Page], gap: Gap) -> Bool {
   gap.end == pages.size and pages.get(gap.start - 1)?.source is some(:insert(_))
 }
 
@@ -68,10 +71,10 @@ spec fn is_gap(pages: [Page], gap: Gap) -> Bool {
   gap.end <= pages.size
     and (every index in gap.start..gap.end { pages[index].source is :blank })
     and (gap.end == pages.size or pages[gap.end].source is not :blank)
-    and gap.story_runs_on == is_story_unbroken(pages, gap)
-    and gap.is_inside_spread == is_between_halves(pages, gap)
-    and gap.is_inside_chapter == is_within_a_chapter(pages, gap)
-    and gap.follows_closing_insert == is_after_closing_insert(pages, gap)
+    and gap.story_runs_on == story_runs_on_spec(pages, gap)
+    and gap.is_inside_spread == is_inside_spread_spec(pages, gap)
+    and gap.is_inside_chapter == is_inside_chapter_spec(pages, gap)
+    and gap.follows_closing_insert == follows_closing_insert_spec(pages, gap)
 }
 
 // The gaps and the fixed pages between them make up the whole book.
@@ -132,7 +135,7 @@ pub fn find_gaps(pages: [Page]) -> List<Gap> {
       start,
       end: index,
       story_runs_on: start > 0 and story_runs_on(pages[start - 1], page),
-      is_inside_spread: start > 0 and are_one_spread(pages[start - 1], page),
+      is_inside_spread: start > 0 and is_inside_spread(pages[start - 1], page),
       is_inside_chapter: index <= chapter_end,
     })
 
