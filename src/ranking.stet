@@ -151,7 +151,7 @@ pub spec fn is_best(plan: Plan, gaps: [Gap], repair: [Size]) -> Bool {
 }
 
 // A reader never finds two plain blanks together inside a chapter, or after a closing insert.
-pub spec fn has_no_stray_pair(gaps: [Gap], repair: [Size]) -> Bool {
+pub spec fn has_no_needless_pair(gaps: [Gap], repair: [Size]) -> Bool {
   repair.size == gaps.size and every at, gap in gaps {
     if gap.is_inside_chapter or gap.follows_closing_insert { repair[at] <= 1 }
   }

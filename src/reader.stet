@@ -207,12 +207,14 @@ fn Draft.finish(take self) -> Plan {
 }
 
 // An editor may show any of these as the end of a line, but `lines` doesn't split there.
-fn is_stray_break(char: Char) -> Bool {
+fn is_other_line_break(char: Char) -> Bool {
   char is '\r' | '\u{b}' | '\u{c}' | '\u{85}' | '\u{2028}' | '\u{2029}'
 }
 
-// What follows a stray break would be taken as more of a title or a comment, and go unchecked.
-fn hides_a_line(line: Str) -> Bool { unicode.trim(line).chars.any(char => is_stray_break(char)) }
+// What follows such a break would be taken as more of a title or a comment, and go unchecked.
+fn hides_a_line(line: Str) -> Bool {
+  unicode.trim(line).chars.any(char => is_other_line_break(char))
+}
 
 pub fn is_page_or_mark(line: Str) -> Bool {
   first = unicode.words(line).first() else return false

@@ -41,21 +41,21 @@ test "a byte-order mark, CR LF, tabs and ideographic spaces are accepted" {
   expect plan.pages == [Page { line: 2, source: :insert("目次") }]
 }
 
-const stray_breaks: List<Str> = ["\r", "\u{b}", "\u{c}", "\u{85}", "\u{2028}", "\u{2029}"]
+const other_line_breaks: List<Str> = ["\r", "\u{b}", "\u{c}", "\u{85}", "\u{2028}", "\u{2029}"]
 
 test "a mark can't hide behind a line break of another kind" {
   before = each("insert B", "# A note", "box 50 50 9 9 Hi")
-  expect refusal("insert A\n{before}{each(stray_breaks)}surprise X\nmultiple 1\n{b6}")
+  expect refusal("insert A\n{before}{each(other_line_breaks)}surprise X\nmultiple 1\n{b6}")
     == "line 2: this line has a line break that isn't LF or CR LF"
 }
 
-test "a stray break is found however far along its line it is" (length: u16) {
-  expect refusal("insert A\n#{"x".repeat(length)}{sim.one_of(stray_breaks)}surprise X")
+test "such a break is found however far along its line it is" (length: u16) {
+  expect refusal("insert A\n#{"x".repeat(length)}{sim.one_of(other_line_breaks)}surprise X")
     == "line 2: this line has a line break that isn't LF or CR LF"
 }
 
 test "such a break is only space at either end of a line, where it hides nothing" {
-  space = each(stray_breaks)
+  space = each(other_line_breaks)
   plan = read_plan("{space}insert A{space}\r\n{space}\nmultiple 1\n{b6}")
   expect plan.pages == [Page { line: 1, source: :insert("A") }]
 }

@@ -9,7 +9,7 @@ import ./binding { side_of }
 import ./gaps { Gap, lists_gaps }
 import ./plan { Plan }
 import ./ranking {
-  Tally, has_no_stray_pair, is_allowed, is_best, is_better, is_preferred, keeps_the_story_whole,
+  Tally, has_no_needless_pair, is_allowed, is_best, is_better, is_preferred, keeps_the_story_whole,
   pages_from, sum_of, tally_at, tally_from, wins_a_tie,
 }
 import ./score { Score, gap_score, page_score }
@@ -87,7 +87,7 @@ fn choose_last(plan: Plan, gap: Gap, before: Size) -> Choice {
 pub fn best_blanks(plan: Plan, gaps: [Gap]) -> List<Size> {
   proved require plan.multiple <= max_multiple, lists_gaps(gaps, plan.pages)
   claim is_best(plan, gaps, result)
-  claim has_no_stray_pair(gaps, result)
+  claim has_no_needless_pair(gaps, result)
 
   last = gaps.size - 1
   prove not gaps[0].follows_closing_insert
@@ -127,6 +127,6 @@ pub fn best_blanks(plan: Plan, gaps: [Gap]) -> List<Size> {
   }
 
   proof following_it_is_best(solution, blanks, path)
-  proof leaves_no_stray_pair(plan, gaps, blanks)
+  proof leaves_no_needless_pair(plan, gaps, blanks)
   blanks
 }

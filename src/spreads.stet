@@ -24,7 +24,7 @@ pub spec fn is_split(pages: [Page], number: Int) -> Bool {
     and not show_one_spread(pages, number - 1, number)
 }
 
-fn is_stray(pages: [Page], number: Int) -> Bool {
+fn is_split_half(pages: [Page], number: Int) -> Bool {
   require 1 <= number <= pages.size
   claim result == is_split(pages, number)
 
@@ -35,19 +35,19 @@ fn is_stray(pages: [Page], number: Int) -> Bool {
 }
 
 // Returns the numbers of the pages whose half of a spread doesn't meet its other half.
-fn stray_halves(pages: [Page]) -> List<Int> {
+fn split_halves(pages: [Page]) -> List<Int> {
   claim every number: Int { result.has(number) == is_split(pages, number) }
 
-  var strays = List<Int>()
+  var numbers = List<Int>()
   for index in 0..pages.size {
     invariant every number: Int {
-      strays.has(number) == (number <= index and is_split(pages, number))
+      numbers.has(number) == (number <= index and is_split(pages, number))
     }
 
-    if is_stray(pages, index + 1) { strays.push(index + 1) }
+    if is_split_half(pages, index + 1) { numbers.push(index + 1) }
   }
 
-  strays
+  numbers
 }
 
 spec fn holds_half(pages: [Page], number: Int, name: Str, side: Side) -> Bool {
@@ -97,8 +97,8 @@ pub fn split_spreads(pages: [Page]) -> List<SplitSpread> {
   }
 
   var by_name = Map<Text, SplitSpread>()
-  strays = stray_halves(pages)
-  for at, number in strays {
+  numbers = split_halves(pages)
+  for at, number in numbers {
     invariant every name, spread in by_name {
       spread.name == name
         and (spread.right is not none or spread.left is not none)
@@ -111,12 +111,12 @@ pub fn split_spreads(pages: [Page]) -> List<SplitSpread> {
     }
 
     invariant every done in 0..at {
-      pages[strays[done] - 1].half is some(half)
+      pages[numbers[done] - 1].half is some(half)
         and by_name.get(half.spread) is some(spread)
         and (if half.side == :right { spread.right } else { spread.left }) is not none
     }
 
-    half = pages[number - 1].half else panic("a stray page holds half of a spread")
+    half = pages[number - 1].half else panic("a split half is on its page")
     edit spread = by_name.get_or_insert(half.spread, SplitSpread { name: half.spread })
     match half.side {
       :right => spread.right = number

@@ -342,14 +342,14 @@ proof fn following_it_is_best(solution: Solution, repair: [Size], path: [Int]) {
 }
 
 // A pair of blanks inside a chapter or after a closing insert would be better at the book's front.
-proof fn leaves_no_stray_pair(plan: Plan, gaps: [Gap], best: [Size]) {
+proof fn leaves_no_needless_pair(plan: Plan, gaps: [Gap], best: [Size]) {
   require lists_gaps(gaps, plan.pages), is_best(plan, gaps, best), best[0] + 2 <= 1 << 56
-  claim has_no_stray_pair(gaps, best)
+  claim has_no_needless_pair(gaps, best)
 
-  stray = range_list(0, gaps.size).first_where(
+  needless = range_list(0, gaps.size).first_where(
     at => (gaps[at].is_inside_chapter or gaps[at].follows_closing_insert) and best[at] > 1
   )
-  if stray is some(at) {
+  if needless is some(at) {
     fewer = best.with_item_at(at, best[at] - 2)
     moved = fewer.with_item_at(0, fewer[0] + 2)
     pairs_keep_the_sides(plan, gaps, fewer, best, at, 0, 0, 0)
