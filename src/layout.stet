@@ -35,9 +35,5 @@ fn openings(pages: [Page]) -> List<List<Text>> {
   rows
 }
 
-// Returns a page's description as the table shows it, which is without control characters.
-pub fn name_of(page: Page) -> Text {
-  unicode.format_table([[page.source.describe()]], []).trim_suffix("\n")
-}
-
+// `format_table` keeps control characters out of the cells, as safe_text.stet describes.
 pub fn draw(pages: [Page]) -> Text { unicode.format_table(openings(pages), [:right, :right]) }

@@ -6,7 +6,6 @@ must only panic explicitly
 
 import cli
 import io
-import system
 import ./findings { Findings, examine }
 import ./layout
 import ./plan { Plan, has_each_half_once }
@@ -14,6 +13,7 @@ import ./reader { Mistake, read_plan }
 import ./repair { best_changes }
 import ./report
 import ./rewrite { rewrite }
+import ./safe_text
 import ./unmendable { has_unmendable_spread }
 
 // The claims write these codes out, so that a slip in a constant can't change a claim as well.
@@ -38,7 +38,7 @@ fn read_text(options: Options) -> Text {
 }
 
 fn stop(exit_code: u8, message: Str) -> u8 {
-  io.report(exit_code, "pageturn: {system.unquoted_line(message)}")
+  io.report(exit_code, "pageturn: {safe_text.for_refusal(message)}")
 }
 
 fn exit_code_for(findings: Findings) -> u8 {

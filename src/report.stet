@@ -1,21 +1,20 @@
 // Puts the findings into words.
-import printf
 import ./binding { PageNumber, side_of }
 import ./displacement { Run }
 import ./findings { Findings }
 import ./invisible
-import ./layout
 import ./lettering { LostBox }
 import ./paper { Edge, Overrun }
 import ./plan { Page, Plan }
 import ./repair { Change }
+import ./safe_text
 import ./spreads { SplitSpread }
 
 // Returns nothing for a section without entries. Entries quote the plan, which may hold control
 // characters.
 fn section(heading: Str, entries: [Text]) -> Text {
   if entries.is_empty() { return "" }
-  lines = entries.map(entry => "  {printf.replace_control_chars(entry)}\n").join("")
+  lines = entries.map(entry => "  {safe_text.for_report(entry)}\n").join("")
   "{heading}\n{lines}\n"
 }
 
@@ -126,7 +125,7 @@ pub fn describe_change(plan: Plan, change: Change) -> Text {
   gained = change.blanks - change.gap.given_blanks()
   action = if gained > 0 { "Added" } else { "Took out" }
   place: Text = if plan.pages.get(change.gap.end) is some(next) {
-    "before {layout.name_of(next)} (line {next.line})"
+    "before {safe_text.as_in_layout(next.source.describe())} (line {next.line})"
   } else {
     "at the end"
   }
