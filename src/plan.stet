@@ -6,14 +6,18 @@ pub type Positive = Int where it >= 1
 
 pub data Plan { paper: Paper, multiple: Positive, pages: List<Page> }
 
-// `line` is where the plan lists this page.
+// `line` is where the plan lists this page. A blank has no marks, even if it's kept. The reader
+// refuses them, and the `where` tells that to the proof of `repair.best_changes`, which needs it to
+// show that a plan with no faults has no spread that blanks can't mend.
 pub data Page {
   line: Int,
   source: Source,
   half: Half? = none,
   surprise: Text? = none,
   boxes: List<LetteringBox> = [],
-} where half is none or source is not :blank
+}
+  where source is :magazine(_) | :insert(_)
+    or (half is none and surprise is none and boxes.is_empty())
 
 // A `kept_blank` differs from a `blank` only in that a repair may not take it out.
 pub type Source = magazine(Original) | insert(title: Text) | blank | kept_blank

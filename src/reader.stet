@@ -119,7 +119,9 @@ type Draft {
   lines_of_halves: Map<Half, Int> = Map(),
 }
   claim has_each_half_once(@pages)
-  claim if @can_mark_last_page { @pages.last() is some(page) and page.source is not :blank }
+  claim if @can_mark_last_page {
+    @pages.last() is some(page) and page.source is :magazine(_) | :insert(_)
+  }
   claim every page in @pages {
     if page.half is some(half) { @lines_of_halves.has(half) }
   }

@@ -37,8 +37,8 @@ fn most_worth_trying(gap: Gap, is_before_spare_gap: Bool, period: Size) -> Int {
 
 // Returns the best choice of up to `most` blanks at `gap`, for each number of pages before it.
 // `later` has those of the next gap.
-fn choose(plan: Plan, gap: Gap, most: Int, later: [Choice]) -> List<Choice> {
-  proved require gap.end < plan.pages.size, 0 <= most <= gap.end + 2 * max_multiple
+fn choose(plan: Plan, gap: Gap, most: Size, later: [Choice]) -> List<Choice> {
+  proved require gap.end < plan.pages.size
   claim is_best_row(plan, gap, most, later, result)
 
   on_right = page_score(plan.paper, plan.pages[gap.end], :right)

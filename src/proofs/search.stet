@@ -287,13 +287,17 @@ spec fn is_spare(gaps: [Gap], spare: Int) -> Bool {
     and every at in 0..gaps.size - 1 { not gaps[at].follows_closing_insert }
 }
 
+// A repair is a list of Sizes, so a proof that moves a pair of blanks to a gap has to know that the
+// new count is a Size too. No real book comes near that limit.
+spec fn has_room_for_a_pair(blanks: Int) -> Bool { blanks + 2 <= Size.largest() }
+
 // A repair that's out of the search's reach loses to one that's nearer to it, which has a pair of
 // blanks moved to the spare gap, or else a whole period of them left out.
 proof fn is_preferred_to_any(solution: Solution, repair: [Size], path: [Int], other: [Size]) {
   require is_solved(solution, 0), follows(solution, repair, path)
   require repair.size == solution.gaps.size > 1, is_spare(solution.gaps, solution.spare)
   require is_allowed(solution.plan, solution.gaps, other)
-  require solution.gaps[solution.spare].end + solution.period + 2 <= 1 << 56
+  require has_room_for_a_pair(solution.gaps[solution.spare].end + solution.period)
   decreases 2 * pages_from(other, 0) - other[solution.spare]
   claim is_preferred(solution.plan, solution.gaps, repair, other)
 
@@ -328,7 +332,8 @@ proof fn is_preferred_to_any(solution: Solution, repair: [Size], path: [Int], ot
 proof fn following_it_is_best(solution: Solution, repair: [Size], path: [Int]) {
   require is_solved(solution, 0), follows(solution, repair, path)
   require repair.size == solution.gaps.size > 1, is_spare(solution.gaps, solution.spare)
-  require lists_gaps(solution.gaps, solution.plan.pages), solution.period <= 2 * max_multiple
+  require lists_gaps(solution.gaps, solution.plan.pages)
+  require solution.period <= 2 * max_multiple  // So the spare gap has room for a pair.
   claim is_best(solution.plan, solution.gaps, repair)
 
   Solution { plan, gaps, .. } = solution
@@ -343,7 +348,7 @@ proof fn following_it_is_best(solution: Solution, repair: [Size], path: [Int]) {
 
 // A pair of blanks inside a chapter or after a closing insert would be better at the book's front.
 proof fn leaves_no_needless_pair(plan: Plan, gaps: [Gap], best: [Size]) {
-  require lists_gaps(gaps, plan.pages), is_best(plan, gaps, best), best[0] + 2 <= 1 << 56
+  require lists_gaps(gaps, plan.pages), is_best(plan, gaps, best), has_room_for_a_pair(best[0])
   claim has_no_needless_pair(gaps, best)
 
   needless = range_list(0, gaps.size).first_where(
