@@ -12,16 +12,21 @@ import printf
 import system
 
 // These are common in Hebrew and Arabic titles.
-const direction_marks: List<Str> = ["\u{200e}", "\u{200f}", "\u{61c}"]
+fn is_direction_mark(char: Char) -> Bool { char is '\u{200e}' | '\u{200f}' | '\u{61c}' }
 
 pub fn for_report(text: Str) -> Text { printf.replace_control_chars(text) }
 
 // `unicode.format_table` does this to each cell of --layout. A repair does the same to the page
 // that it names, so that the editor can find that name in the table.
 pub fn as_in_layout(text: Str) -> Text {
-  var unmarked = Text(text)
-  for mark in direction_marks { unmarked = unmarked.replace(mark, "") }
-  printf.replace_control_chars(unmarked)
+  var shown = ""
+  shown.reserve(text.size)
+  for char in text.chars {
+    if is_direction_mark(char) { continue }
+    shown.push_char(if char.is_unsafe_to_print() { '\u{fffd}' } else { char })
+  }
+
+  shown
 }
 
 // A refusal is logged. A log would put quotes around plain text, and this leaves them off.
