@@ -34,7 +34,6 @@ None.
 - Opening the cover isn't a turn, so a surprise on page 1 is a fault. So is one on the left half of a spread, or on the left opposite a blank. To make a whole spread the surprise, mark its right half.
 - Lettering that exactly touches a limit passes. It's measured at the book's size, so any scaling from the magazine's is done already.
 - The spine swallows the same width on every page. `safety` doesn't apply there, even if `gutter` is the smaller figure.
-- A displaced page is a magazine page that has changed sides, so a shift by an even number of pages is none. Displacement alone isn't a fault.
 - Insertions inside a run of displaced pages don't end it, as long as the magazine pages after them are still displaced.
 - The insertion behind a run is the first of those that stand directly before it. If there's none, as when an advertisement is dropped, none is blamed. So:
   - `page 41`, `blank`, `blank`, `page 43` blames the first blank, though 43 would be displaced with neither.
